@@ -1,0 +1,19 @@
+# Notes
+
+## Open questions about the spec
+- **Does a clean reading win even if its values fit badly?** SPEC.md says that any clean reading is
+  preferred, so it does. That wouldn't follow from one sum of damage and poor fits, so a penalty has
+  two parts, and damage is compared first. The price is that two faults which cancel out go
+  unnoticed if the tests accept every value between them.
+- **What is a "repeated value"?** SPEC.md uses the word both for damage and for a field. Here a
+  *repeatable* field takes several values in a row, which is no damage. A *duplicate* is a skipped
+  value that equals the one just before it, which is damage, but by default less than a stray.
+
+## Rules that must always hold
+1. None of my values is lost, counted twice or moved out of order. Each is in one field of one
+   record, or in the skipped list.
+2. No field gets a value that its test rejects.
+3. A record has its fields in my order, and only a repeatable field has several values.
+4. No other reading has a lower penalty. If my list can be read without damage, it is.
+5. I'm told of every skipped value and of every required field that was left empty, and of nothing
+   else.
