@@ -1,0 +1,36 @@
+// How a caller describes the fields of a record.
+
+part of regroup
+
+// How badly a value fits a field that accepts it. 0 is a perfect fit.
+pub type Doubt = u16
+
+// A name is only a label for the results. It can be text, or a case of the caller's own type.
+pub data Field<Name, Value> {
+  name: Name,
+  // Returns none for a value that the field must never receive.
+  doubt_of: fn(Value) -> Doubt?,
+  is_optional: Bool = false,
+  is_repeatable: Bool = false,
+}
+
+// A field that takes exactly one value, and whose test says just yes or no.
+pub fn Field.new(take name: Name, take accepts: fn(Value) -> Bool) -> Field<Name, Value> {
+  Field { name, doubt_of: all_or_nothing(_, accepts) }
+}
+
+// A field that takes exactly one value, and whose test says how badly a value fits, or returns none
+// to reject it.
+pub fn Field.graded(take name: Name, take doubt_of: fn(Value) -> Doubt?) -> Field<Name, Value> {
+  Field { name, doubt_of }
+}
+
+// The same field, but a record may leave it out at no penalty.
+pub fn Field.optional(take self) -> Field<Name, Value> { Field { ..self, is_optional: true } }
+
+// The same field, but it may take several values in a row.
+pub fn Field.repeatable(take self) -> Field<Name, Value> { Field { ..self, is_repeatable: true } }
+
+fn all_or_nothing<Value>(value: Value, accepts: fn(Value) -> Bool) -> Doubt? {
+  if accepts(value) { 0 } else { none }
+}
