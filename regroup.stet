@@ -3,4 +3,20 @@
 
 pub module
 
-part field, penalty
+part field, penalty, search
+
+pub data Reading {
+  // Where each value went.
+  places: List<Place>,
+  penalty: Penalty,
+}
+
+// Returns the reading of the whole list that has the lowest penalty.
+pub fn read<Name, Value: Equal>(
+  values: [Value],
+  fields: [Field<Name, Value>],
+  costs: Costs = Costs {},
+) -> Reading {
+  Assignment { places, penalty } = cheapest_assignment(values, fields, costs)
+  Reading { places, penalty }
+}

@@ -1,0 +1,172 @@
+// Finds the cheapest place for every value, by dynamic programming.
+//
+// All that earlier values mean to later ones is `passed`, the number of fields up to and including
+// the last one that was filled. It's 0 only before the first record. So the search goes backward
+// over the values, and finds for each `passed` the cheapest way to read the rest. Then it goes
+// forward, and follows those choices.
+
+part of regroup
+
+// Where a value goes. The numbers are indexes into the list of fields.
+pub type Place =
+  | starts(Size)  // It's the first value of a new record.
+  | joins(Size)   // It's in the same record as the last value that wasn't skipped.
+  | skipped
+
+type Assignment { places: List<Place>, penalty: Penalty }
+
+// A value can go in the field that was just filled, in a later one, in a new record, or nowhere. If
+// moves cost the same, the first of these wins.
+type Move = repeat | advance | start | skip
+
+// What's best for one value, for one number of passed fields. One of these is kept for every such
+// pair, so it doesn't hold the field that a move leads to. That's the next one with `is_stop`.
+type Choice { move: Move, is_stop: Bool }
+
+// The best choices for one value, and what it and the values after it then cost. Both lists are
+// indexed by `passed`.
+type Stage { choices: List<Choice>, totals: List<Penalty> }
+
+// The cheapest way to put a value in a given field or a later one: whether that's the given field,
+// and what it and the values after it then cost. There's no total if all those fields reject it.
+type Onward { is_stop: Bool, total: Penalty? }
+
+fn cheapest_assignment<Name, Value: Equal>(
+  values: [Value],
+  fields: [Field<Name, Value>],
+  costs: Costs,
+) -> Assignment {
+  closing = closing_damage(fields, costs)
+  var totals = closing.map(damage => Penalty { damage })
+  var choices = List.filled(values.size, List<Choice>())
+  for position in reverse 0..values.size {
+    stage = best_stage(values, fields, costs, position, closing, totals)
+    choices[position] = take stage.choices
+    totals = take stage.totals
+  }
+
+  var places = List<Place>(), passed: Size = 0
+  for row in choices {
+    place = chosen_place(row, passed)
+    if place is :starts(field) | :joins(field) { passed = field + 1 }
+    places.push(place)
+  }
+
+  Assignment { places, penalty: totals[0] }
+}
+
+// For each `passed`, the damage of ending the record there.
+fn closing_damage<Name, Value>(fields: [Field<Name, Value>], costs: Costs) -> List<Int> {
+  var damage = List.filled(fields.size + 1, 0)
+  for passed in reverse 1..fields.size {
+    damage[passed] = damage[passed + 1] + absence_cost(fields[passed], costs)
+  }
+
+  damage
+}
+
+// `later` has the totals of the next value's stage.
+fn best_stage<Name, Value: Equal>(
+  values: [Value],
+  fields: [Field<Name, Value>],
+  costs: Costs,
+  position: Size,
+  closing: [Int],
+  later: [Penalty],
+) -> Stage {
+  filled = filled_totals(values[position], fields, later)
+  onward = best_onward(fields, costs, filled)
+  skip_cost = if is_duplicate(values, position) { costs.duplicate } else { costs.stray }
+
+  var stage = Stage { choices: [], totals: [] }
+  stage.choices.reserve(later.size)
+  stage.totals.reserve(later.size)
+  for passed in 0..later.size {
+    (move, total) = best_move(
+      repeat: if passed > 0 and fields[passed - 1].is_repeatable {
+        filled[passed - 1]
+      } else {
+        none
+      },
+      advance: if passed > 0 { onward[passed].total } else { none },
+      start: onward[0].total.map(rest => rest.plus(damage: closing[passed])),
+      skip: later[passed].plus(damage: skip_cost),
+    )
+
+    stage.choices.push(Choice { move, is_stop: onward[passed].is_stop })
+    stage.totals.push(total)
+  }
+
+  stage
+}
+
+// For each field that accepts a value, what that value and the rest cost if it goes there.
+fn filled_totals<Name, Value>(
+  value: Value,
+  fields: [Field<Name, Value>],
+  later: [Penalty],
+) -> List<Penalty?> {
+  List.filled_by(fields.size, field => {
+    doubt = try fields[field].doubt_of(value)
+    later[field + 1].plus(doubt: doubt)
+  })
+}
+
+// Has an item for each field, and one for the end of the record. The earlier field wins a tie.
+fn best_onward<Name, Value>(
+  fields: [Field<Name, Value>],
+  costs: Costs,
+  filled: [Penalty?],
+) -> List<Onward> {
+  var onward = List.filled(fields.size + 1, Onward { is_stop: false, total: none })
+  for field in reverse 0..fields.size {
+    passing = onward[field + 1].total.map(rest => rest.plus(absence_cost(fields[field], costs)))
+    is_stop = filled[field] is some(total) and is_no_worse(total, passing)
+    onward[field] = Onward { is_stop, total: if is_stop { filled[field] } else { passing } }
+  }
+
+  onward
+}
+
+// Takes each move's total, or none if it can't be made.
+fn best_move(
+  repeat: Penalty?,
+  advance: Penalty?,
+  start: Penalty?,
+  skip: Penalty,
+) -> (Move, Penalty) {
+  var best = (Move.skip, skip)
+  if start is some(total) and total <= best.1 { best = (:start, total) }
+  if advance is some(total) and total <= best.1 { best = (:advance, total) }
+  if repeat is some(total) and total <= best.1 { best = (:repeat, total) }
+  best
+}
+
+fn chosen_place(choices: [Choice], passed: Size) -> Place {
+  match choices[passed].move {
+    :repeat => :joins(passed - 1)
+    :advance => :joins(next_stop(choices, passed))
+    :start => :starts(next_stop(choices, 0))
+    :skip => :skipped
+  }
+}
+
+fn next_stop(choices: [Choice], first: Size) -> Size {
+  for field in first..choices.size {
+    if choices[field].is_stop { return field }
+  }
+
+  panic("a move is only chosen if it leads to a field")
+}
+
+fn is_no_worse(total: Penalty, other: Penalty?) -> Bool {
+  if other is some(rival) { total <= rival } else { true }
+}
+
+fn absence_cost<Name, Value>(field: Field<Name, Value>, costs: Costs) -> Int {
+  if field.is_optional { 0 } else { costs.missing }
+}
+
+fn is_duplicate<Value: Equal>(values: [Value], position: Size) -> Bool {
+  position > 0 and values[position] == values[position - 1]
+}

@@ -1,0 +1,90 @@
+// A slow model that tries every reading of a small puzzle. It's written from the spec's words, and
+// calls none of the package's code.
+import regroup { Costs, Doubt, Field, Penalty, Place }
+
+// With so few values, doubts and costs, duplicates and ties are common.
+pub type Letter = a | b | c
+pub type SmallDoubt = u16 where it <= 3
+pub type SmallCost = u16 where 1 <= it <= 4
+
+// A field whose test is a table, with a doubt or a rejection for each letter.
+pub data Column { doubts: [SmallDoubt?; 3], is_optional: Bool, is_repeatable: Bool }
+
+pub data Puzzle {
+  columns: List<Column>,
+  letters: List<Letter>,
+  missing: SmallCost,
+  stray: SmallCost,
+  duplicate: SmallCost,
+}
+
+// Each field's name is its index.
+pub fn Puzzle.fields(self) -> List<Field<Int, Letter>> {
+  List.filled_by(@columns.size, name => {
+    column = @columns[name]
+    Field<Int, Letter> {
+      name,
+      doubt_of: look_up(_, column),
+      is_optional: column.is_optional,
+      is_repeatable: column.is_repeatable,
+    }
+  })
+}
+
+fn look_up(letter: Letter, column: Column) -> Doubt? { try column.doubts[Int(letter)] }
+
+pub fn Puzzle.costs(self) -> Costs {
+  Costs { missing: @missing, stray: @stray, duplicate: @duplicate }
+}
+
+// The penalty of a reading of the first few letters, or none if it breaks a rule.
+pub fn Puzzle.penalty_of(self, places: [Place]) -> Penalty? {
+  var damage = 0, doubt = 0, records = List<List<Int>>()
+  for position, place in places {
+    letter = @letters[position]
+    if place is :starts(_) { records.push([]) }
+    if place is :starts(field) | :joins(field) {
+      if records.is_empty() { return none }
+      records[records.size - 1].push(field)
+      doubt += try look_up(letter, try @columns.get(field))
+    } else {
+      damage += if @letters.get(position - 1) == letter { @duplicate } else { @stray }
+    }
+  }
+
+  for record in records {
+    if not record.is_sorted() { return none }
+    for field, column in @columns {
+      count = record.count(filled => filled == field)
+      if count > 1 and not column.is_repeatable { return none }
+      if count == 0 and not column.is_optional { damage += @missing }
+    }
+  }
+
+  Penalty { damage, doubt }
+}
+
+// Every reading that breaks no rule, in the order in which ties are settled.
+pub fn Puzzle.readings(self) -> List<List<Place>> {
+  options = List.filled_by(@columns.size, field => Place.joins(field))
+    + List.filled_by(@columns.size, field => Place.starts(field))
+    + [Place.skipped]
+
+  var readings: List<List<Place>> = [[]]
+  for _ in @letters {
+    readings = readings.flat_map(places => options.map(place => places + [place]))
+    readings.retain(places => @penalty_of(places) is not none)
+  }
+
+  readings
+}
+
+// The first reading with the least damage, and among those the least doubt.
+pub fn Puzzle.cheapest(self) -> List<Place> {
+  best = @readings().min_by(places => {
+    penalty = @penalty_of(places) else panic("a reading breaks no rule")
+    (penalty.damage, penalty.doubt)
+  })
+
+  best else panic("skipping every value is always allowed")
+}
