@@ -3,20 +3,20 @@
 
 pub module
 
-part field, penalty, search
+part field, penalty, reading, search
 
-pub data Reading {
-  // Where each value went.
-  places: List<Place>,
-  penalty: Penalty,
-}
-
-// Returns the reading of the whole list that has the lowest penalty.
-pub fn read<Name, Value: Equal>(
+// Returns the reading of the whole list that has the lowest penalty. There always is one, since any
+// value can be skipped. Each field's test is called once on each value.
+pub fn read<Name: Copy, Value: Copy + Equal>(
   values: [Value],
   fields: [Field<Name, Value>],
   costs: Costs = Costs {},
-) -> Reading {
+) -> Reading<Name, Value> {
   Assignment { places, penalty } = cheapest_assignment(values, fields, costs)
-  Reading { places, penalty }
+  Reading {
+    records: gather_records(values, fields, places),
+    skipped: gather_skipped(values, places),
+    places,
+    penalty,
+  }
 }

@@ -1,0 +1,57 @@
+// What a caller gets back. Every position is an index into the caller's list of values.
+
+part of regroup
+
+pub data Reading<Name, Value> {
+  records: List<Record<Name, Value>>,
+  skipped: List<Skipped<Value>>,
+  // Where each value went, by its position.
+  places: List<Place>,
+  penalty: Penalty,
+}
+
+// Has at least one cell. They're in the order of the values, which is also that of the fields.
+pub data Record<Name, Value> { cells: List<Cell<Name, Value>> }
+
+pub data Cell<Name, Value> { position: Size, field: Name, value: Value }
+
+pub data Skipped<Value> { position: Size, value: Value }
+
+// Returns a field's first value, or none if the field is empty. Even a required field can be.
+pub fn Record.get<Name: Equal, Value>(self, field: Name) -> read Value? {
+  cell = try @cells.first_where(cell => cell.field == field)
+  cell.value
+}
+
+// Returns all of a field's values, in order.
+pub fn Record.get_all<Name: Equal, Value: Copy>(self, field: Name) -> List<Value> {
+  @cells.filter_map(cell => if cell.field == field { cell.value } else { none })
+}
+
+fn gather_records<Name: Copy, Value: Copy>(
+  values: [Value],
+  fields: [Field<Name, Value>],
+  places: [Place],
+) -> List<Record<Name, Value>> {
+  var records = List<Record<Name, Value>>()
+  for position, place in places {
+    :starts(field) | :joins(field) = place else continue
+    cell = Cell { position, field: fields[field].name, value: values[position] }
+    if place is :starts(_) {
+      records.push(Record { cells: [cell] })
+    } else {
+      records[records.size - 1].cells.push(cell)
+    }
+  }
+
+  records
+}
+
+fn gather_skipped<Value: Copy>(values: [Value], places: [Place]) -> List<Skipped<Value>> {
+  var skipped = List<Skipped<Value>>()
+  for position, place in places {
+    if place is :skipped { skipped.push(Skipped { position, value: values[position] }) }
+  }
+
+  skipped
+}

@@ -1,0 +1,141 @@
+// Lists that a user might paste, and how each should be read.
+import regroup { Cell, Costs, Doubt, Field, Penalty, Reading, Skipped }
+
+fn is_anything(_text: Str) -> Bool { true }
+
+fn is_word(text: Str) -> Bool { text.bytes.all(byte => byte.is_letter()) }
+
+fn is_number(text: Str) -> Bool { text.to_int() is not none }
+
+fn is_phone(text: Str) -> Bool { text.starts_with("+") }
+
+// Accepts any word, but prefers those that it knows.
+fn doubt_of_word(text: Str, known: [Text]) -> Doubt? {
+  if known.any(word => word == text) { 0 } else if is_word(text) { 10 } else { none }
+}
+
+fn people() -> List<Field<Str, Str>> {
+  [Field.new("name", is_word), Field.new("city", is_word), Field.new("age", is_number)]
+}
+
+fn contacts() -> List<Field<Str, Str>> {
+  [Field.new("name", is_word), Field.new("phone", is_phone).optional().repeatable()]
+}
+
+fn homes() -> List<Field<Str, Str>> {
+  names: List<Text> = ["Ann", "Bo", "Cy"]
+  cities: List<Text> = ["Oslo", "Rome", "Lima"]
+  [Field.graded("name", doubt_of_word(_, names)), Field.graded("city", doubt_of_word(_, cities))]
+}
+
+// The records of some words, as in "name=Ann age=30; name=Bo".
+fn records(words: Str, fields: [Field<Str, Str>], costs: Costs = Costs {}) -> Text {
+  reading = regroup.read(words.words().list(), fields, costs)
+  reading.records
+    .map(record => record.cells.map(cell => "{cell.field}={cell.value}").join(" "))
+    .join("; ")
+}
+
+test "a clean list is cut into records" {
+  expect records("Ann Oslo 30 Bo Rome 41", people())
+    == "name=Ann city=Oslo age=30; name=Bo city=Rome age=41"
+}
+
+test "a missing cell doesn't throw off the records after it" {
+  expect records("Ann Oslo Bo Rome 41", people()) == "name=Ann city=Oslo; name=Bo city=Rome age=41"
+}
+
+test "a list may be cut off at either end" {
+  fields = [Field.new("name", is_word), Field.new("age", is_number)]
+  expect records("30 Bo 41 Cy", fields) == "age=30; name=Bo age=41; name=Cy"
+}
+
+test "a stray value is skipped, and each value keeps its position" {
+  reading = regroup.read("Ann --- Oslo".words().list(), homes())
+  expect reading.records.size == 1
+  expect reading.records[0].cells == [
+    Cell { position: 0, field: "name", value: "Ann" },
+    Cell { position: 2, field: "city", value: "Oslo" },
+  ]
+
+  expect reading.skipped == [Skipped { position: 1, value: "---" }]
+  expect reading.places == [:starts(0), :skipped, :joins(1)]
+  expect reading.penalty == Penalty { damage: 3 }
+}
+
+test "a duplicate is skipped, though the next field would accept it" {
+  expect records("Ann Ann Oslo 30", people()) == "name=Ann city=Oslo age=30"
+}
+
+test "equal neighbors are kept if that needs no damage" {
+  expect records("Paris Paris 30", people()) == "name=Paris city=Paris age=30"
+}
+
+test "optional and repeatable fields cost nothing" {
+  words = "Ann +1 +1 +2 Bo Cy +3"
+  expect records(words, contacts())
+    == "name=Ann phone=+1 phone=+1 phone=+2; name=Bo; name=Cy phone=+3"
+  expect regroup.read(words.words().list(), contacts()).penalty == Penalty {}
+}
+
+test "doubt decides where the damage is" {
+  expect records("Ann Oslo Bo Cy Lima", homes()) == "name=Ann city=Oslo; name=Bo; name=Cy city=Lima"
+  expect records("Ann Oslo Rome Cy Lima", homes())
+    == "name=Ann city=Oslo; city=Rome; name=Cy city=Lima"
+}
+
+test "a clean reading wins, however badly its values fit" {
+  cheap = Costs { missing: 1, stray: 1, duplicate: 1 }
+  expect records("Oslo Ann Rome Bo", homes(), cheap) == "name=Oslo city=Ann; name=Rome city=Bo"
+}
+
+test "a later value can decide how an earlier one is read" {
+  fields = [Field.new("title", is_word).optional(), Field.new("name", is_word), people()[2]]
+  expect records("Dr Ann 30", fields) == "title=Dr name=Ann age=30"
+  expect records("Dr 30", fields) == "name=Dr age=30"
+}
+
+test "costs decide between a short record and a skipped value" {
+  expect records("Ann Bo Rome", homes()) == "name=Ann; name=Bo city=Rome"
+  expect records("Ann Bo Oslo", homes(), Costs { missing: 4 }) == "name=Ann city=Oslo"
+}
+
+test "in a tie, a value stays in its record and takes the earliest field" {
+  fields = [Field.new("a", is_anything).optional(), Field.new("b", is_anything).optional()]
+  expect records("1 2 3", fields) == "a=1 b=2; a=3"
+}
+
+test "no values make no records" {
+  expect regroup.read(List<Str>(), people())
+    == Reading<Str, Str> { records: [], skipped: [], places: [], penalty: Penalty {} }
+}
+
+test "with no fields, every value is skipped" {
+  reading = regroup.read("a b".words().list(), List<Field<Str, Str>>())
+  expect reading.records.is_empty() and reading.skipped.map(each => each.value) == ["a", "b"]
+}
+
+test "a record's values are found by their field's name" {
+  reading = regroup.read("Ann +1 +2 Bo".words().list(), contacts())
+  [ann, bo] = reading.records else panic("there are two names")
+  expect ann.get("name") == "Ann" and ann.get("phone") == "+1" and bo.get("phone") is none
+  expect ann.get_all("phone") == ["+1", "+2"] and bo.get_all("phone").is_empty()
+}
+
+type Measure = year | rainfall
+
+fn is_year(number: Int) -> Bool { 1900 <= number <= 2100 }
+
+fn is_rainfall(number: Int) -> Bool { 0 <= number < 1900 }
+
+test "names and values can be of the caller's own types" {
+  fields = [Field.new(Measure.year, is_year), Field.new(Measure.rainfall, is_rainfall)]
+  reading = regroup.read([2020, 640, 2021, 2022, -1, 710], fields)
+  expect reading.records.map(record => record.get(:rainfall)) == [640, none, 710]
+}
+
+test "values can be owned text" {
+  values: List<Text> = ["Ann", "30"]
+  fields = [Field<Text, Text>.new("name", is_word), Field<Text, Text>.new("age", is_number)]
+  expect regroup.read(values, fields).records[0].get("age") == "30"
+}
