@@ -5,6 +5,8 @@ part of regroup
 pub data Reading<Name, Value> {
   records: List<Record<Name, Value>>,
   skipped: List<Skipped<Value>>,
+  // In order of position. It's empty exactly when the reading is clean.
+  damage: List<Damage<Name>>,
   // Where each value went, by its position.
   places: List<Place>,
   penalty: Penalty,

@@ -3,7 +3,7 @@
 
 pub module
 
-part field, penalty, reading, search
+part damage, field, penalty, reading, search
 
 // Returns the reading of the whole list that has the lowest penalty. There always is one, since any
 // value can be skipped. Each field's test is called once on each value.
@@ -16,6 +16,7 @@ pub fn read<Name: Copy, Value: Copy + Equal>(
   Reading {
     records: gather_records(values, fields, places),
     skipped: gather_skipped(values, places),
+    damage: find_damage(values, fields, places),
     places,
     penalty,
   }

@@ -1,5 +1,5 @@
 // Lists that a user might paste, and how each should be read.
-import regroup { Cell, Costs, Doubt, Field, Penalty, Reading, Skipped }
+import regroup { Cell, Costs, Damage, Doubt, Field, Gap, Penalty, Reading, Skipped }
 
 fn is_anything(_text: Str) -> Bool { true }
 
@@ -48,6 +48,26 @@ test "a missing cell doesn't throw off the records after it" {
 test "a list may be cut off at either end" {
   fields = [Field.new("name", is_word), Field.new("age", is_number)]
   expect records("30 Bo 41 Cy", fields) == "age=30; name=Bo age=41; name=Cy"
+}
+
+test "each kind of damage is reported, in order of position" {
+  reading = regroup.read("Ann Ann Oslo Bo Rome -- 41 Cy Lima".words().list(), people())
+  expect reading.damage == [
+    Damage { position: 1, kind: :duplicate },
+    Damage { position: 3, kind: :missing(Gap { record: 0, field: "age" }) },
+    Damage { position: 5, kind: :stray },
+    Damage { position: 9, kind: :missing(Gap { record: 2, field: "age" }) },
+  ]
+
+  expect reading.penalty == Penalty { damage: 8 }
+}
+
+test "a garbled cell is a stray value and a missing one" {
+  reading = regroup.read("Ann 0slo 30".words().list(), people())
+  expect reading.damage == [
+    Damage { position: 1, kind: :stray },
+    Damage { position: 2, kind: :missing(Gap { record: 0, field: "city" }) },
+  ]
 }
 
 test "a stray value is skipped, and each value keeps its position" {
@@ -107,7 +127,7 @@ test "in a tie, a value stays in its record and takes the earliest field" {
 
 test "no values make no records" {
   expect regroup.read(List<Str>(), people())
-    == Reading<Str, Str> { records: [], skipped: [], places: [], penalty: Penalty {} }
+    == Reading<Str, Str> { records: [], skipped: [], damage: [], places: [], penalty: Penalty {} }
 }
 
 test "with no fields, every value is skipped" {

@@ -1,0 +1,69 @@
+// The places where a reading assumes that the list was damaged.
+
+part of regroup
+
+// For a skipped value, the position is its own. For a missing one, it's that of the next value that
+// wasn't skipped, or the size of the list if there's none.
+pub data Damage<Name> { position: Size, kind: DamageKind<Name> }
+
+pub type DamageKind<Name> =
+  | missing(Gap<Name>)  // A required field has no value.
+  | stray               // A value was skipped, and isn't a duplicate.
+  | duplicate           // A value was skipped, and equals the one just before it.
+
+// An empty field, and the index of its record.
+pub data Gap<Name> { record: Size, field: Name }
+
+fn find_damage<Name: Copy, Value: Equal>(
+  values: [Value],
+  fields: [Field<Name, Value>],
+  places: [Place],
+) -> List<Damage<Name>> {
+  var damage = List<Damage<Name>>(), started: Size = 0, passed: Size = 0
+  for position, place in places {
+    match place {
+      :skipped => {
+        kind: DamageKind<Name> = if is_duplicate(values, position) { :duplicate } else { :stray }
+        damage.push(Damage { position, kind })
+      }
+      :joins(field) => {
+        if field > passed {
+          add_gaps(edit damage, fields[passed..field], started - 1, position)
+        }
+
+        passed = field + 1
+      }
+      :starts(field) => {
+        if started > 0 {
+          add_gaps(edit damage, fields[passed..], started - 1, position)
+        }
+
+        add_gaps(edit damage, fields[..field], started, position)
+        started += 1
+        passed = field + 1
+      }
+    }
+  }
+
+  if started > 0 {
+    add_gaps(edit damage, fields[passed..], started - 1, places.size)
+  }
+
+  damage
+}
+
+// Reports the required fields among some that a record left empty.
+fn add_gaps<Name: Copy, Value>(
+  edit damage: List<Damage<Name>>,
+  empty: [Field<Name, Value>],
+  record: Size,
+  position: Size,
+) {
+  from empty
+
+  for field in empty {
+    if not field.is_optional {
+      damage.push(Damage { position, kind: :missing(Gap { record, field: field.name }) })
+    }
+  }
+}

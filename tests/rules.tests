@@ -1,0 +1,94 @@
+// Checks what a caller gets back against the rules in NOTES.md, without looking at its places.
+import random
+import regroup { Damage, Gap, Penalty, Reading }
+import ./model { Column, Letter, Puzzle }
+
+fn expect_every_value_once(puzzle: Puzzle, reading: Reading<Int, Letter>) {
+  cells = reading.records.flat_map(record => record.cells)
+  placed = cells.map(cell => (Int(cell.position), cell.value))
+  skipped = reading.skipped.map(each => (Int(each.position), each.value))
+  expect placed.map(pair => pair.0).is_sorted() and skipped.map(pair => pair.0).is_sorted()
+  expect (placed + skipped).sorted_by(pair => pair.0)
+    == List.filled_by(puzzle.letters.size, position => (position, puzzle.letters[position]))
+}
+
+fn expect_sound_records(puzzle: Puzzle, reading: Reading<Int, Letter>) {
+  for record in reading.records {
+    expect not record.cells.is_empty() and record.cells.map(cell => cell.field).is_sorted()
+    for field, column in puzzle.columns {
+      values = record.get_all(field)
+      expect values.all(letter => column.doubts[Int(letter)] is not none)
+      expect values.size <= 1 or column.is_repeatable
+    }
+  }
+}
+
+// The damage that the records and the skipped values show, in order of position.
+fn visible_damage(puzzle: Puzzle, reading: Reading<Int, Letter>) -> List<Damage<Int>> {
+  var damage = List<Damage<Int>>()
+  for index, record in reading.records {
+    record_end = reading.records.get(index + 1).map(next => next.cells[0].position)
+    for field, column in puzzle.columns {
+      if column.is_optional or record.get(field) is not none { continue }
+      next_cell = record.cells.first_where(cell => cell.field > field)
+      position = next_cell?.position else record_end else puzzle.letters.size
+      damage.push(Damage { position, kind: :missing(Gap { record: index, field }) })
+    }
+  }
+
+  for each in reading.skipped {
+    is_copy = puzzle.letters.get(each.position - 1) == each.value
+    damage.push(Damage { position: each.position, kind: if is_copy { :duplicate } else { :stray } })
+  }
+
+  damage.sorted_by(each => each.position)
+}
+
+fn expect_rules(puzzle: Puzzle) {
+  reading = regroup.read(puzzle.letters, puzzle.fields(), puzzle.costs())
+  expect_every_value_once(puzzle, reading)
+  expect_sound_records(puzzle, reading)
+  expect reading.damage == visible_damage(puzzle, reading)
+
+  cells = reading.records.flat_map(record => record.cells)
+  doubts = cells.filter_map(cell => puzzle.columns[cell.field].doubts[Int(cell.value)])
+  expect reading.penalty == Penalty {
+    damage: reading.damage.sum(each => match each.kind {
+      :missing(_) => Int(puzzle.missing)
+      :stray => Int(puzzle.stray)
+      :duplicate => Int(puzzle.duplicate)
+    }),
+    doubt: doubts.sum(doubt => Int(doubt)),
+  }
+}
+
+test "a reading keeps the rules" (puzzle: Puzzle) { expect_rules(puzzle) }
+
+test "so does the reading of a long list" (puzzle: Puzzle, seed: u64) {
+  var rng = random.new(seed)
+  expect_rules(Puzzle { ..puzzle, letters: List.filled_by(200, _ => Letter.all[rng.below(3)]) })
+}
+
+// Makes a record as the columns describe it.
+fn clean_record(columns: [Column], edit rng: random.Rng) -> List<Letter> {
+  var letters = List<Letter>()
+  for column in columns {
+    accepted = Letter.all.filter(letter => column.doubts[Int(letter)] is not none)
+    if column.is_optional and rng.below(2) == 0 { continue }
+    for _ in 0..if column.is_repeatable { 1 + rng.below(3) } else { 1 } {
+      letters.push(rng.choice(accepted) else panic("every column accepts a letter"))
+    }
+  }
+
+  letters
+}
+
+test "an undamaged table is never called damaged" (puzzle: Puzzle, seed: u64) {
+  var rng = random.new(seed)
+  columns = puzzle.columns.filter(column => column.doubts.any(doubt => doubt is not none))
+  var table = Puzzle { ..puzzle, columns, letters: [] }
+  for _ in 0..20 { table.letters += clean_record(columns, edit rng) }
+
+  reading = regroup.read(table.letters, table.fields(), table.costs())
+  expect reading.damage.is_empty() and reading.skipped.is_empty()
+}
