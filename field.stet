@@ -31,6 +31,11 @@ pub fn Field.optional(take self) -> Field<Name, Value> { Field { ..self, is_opti
 // The same field, but it may take several values in a row.
 pub fn Field.repeatable(take self) -> Field<Name, Value> { Field { ..self, is_repeatable: true } }
 
+// The rules call a test through this, since a caller's test may panic, which a spec function can't.
+fn run_test<Name, Value>(field: Field<Name, Value>, value: Value) -> Doubt? {
+  field.doubt_of(value)
+}
+
 fn all_or_nothing<Value>(value: Value, accepts: fn(Value) -> Bool) -> Doubt? {
   if accepts(value) { 0 } else { none }
 }

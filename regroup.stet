@@ -3,7 +3,7 @@
 
 pub module
 
-part damage, field, penalty, reading, search
+part damage, field, penalty, reading, rules, search, proofs/choices, proofs/least
 
 // Returns the reading of the whole list that has the lowest penalty. There always is one, since any
 // value can be skipped. Each field's test is called once on each value.
@@ -12,6 +12,14 @@ pub fn read<Name: Copy, Value: Copy + Equal>(
   fields: [Field<Name, Value>],
   costs: Costs = Costs {},
 ) -> Reading<Name, Value> {
+  claim is_allowed(values, fields, result.places)
+  claim result.penalty.score() == score_of(values, fields, costs, result.places)
+  claim every other: List<Place> {
+    if is_allowed(values, fields, other) {
+      result.penalty.score().is_at_most(score_of(values, fields, costs, other))
+    }
+  }
+
   Assignment { places, penalty } = cheapest_assignment(values, fields, costs)
   Reading {
     records: gather_records(values, fields, places),

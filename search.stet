@@ -36,29 +36,72 @@ fn cheapest_assignment<Name, Value: Equal>(
   fields: [Field<Name, Value>],
   costs: Costs,
 ) -> Assignment {
+  claim is_allowed(values, fields, result.places)
+  claim result.penalty.score() == score_of(values, fields, costs, result.places)
+  claim every other: List<Place> {
+    if is_allowed(values, fields, other) {
+      result.penalty.score().is_at_most(score_of(values, fields, costs, other))
+    }
+  }
+
   closing = closing_damage(fields, costs)
   var totals = closing.map(damage => Penalty { damage })
   var choices = List.filled(values.size, List<Choice>())
   for position in reverse 0..values.size {
+    invariant are_least(values, fields, costs, position, totals)
+    invariant choices.size == values.size and every done in position..values.size {
+      are_best(values, fields, costs, done, choices[done])
+    }
+
     stage = best_stage(values, fields, costs, position, closing, totals)
     choices[position] = take stage.choices
     totals = take stage.totals
   }
 
-  var places = List<Place>(), passed: Size = 0
-  for row in choices {
-    place = chosen_place(row, passed)
-    if place is :starts(field) | :joins(field) { passed = field + 1 }
-    places.push(place)
+  prove every other: List<Place> {
+    if is_allowed(values, fields, other) {
+      totals[0].score().is_at_most(score_of(values, fields, costs, other))
+    }
+  } by {
+    no_reading_is_cheaper(values, fields, costs, other, values.size)
   }
 
+  places = follow(choices)
+  proof best_choices_cost_least(values, fields, costs, choices, places, values.size)
   Assignment { places, penalty: totals[0] }
+}
+
+fn follow(choices: [List<Choice>]) -> List<Place> {
+  claim result.size == choices.size and follows(choices, result)
+
+  var places = List<Place>(), passed: Size = 0
+  for position, row in choices {
+    invariant places.size == position and passed == passed_before(places, position)
+    invariant follows(choices, places)
+
+    place = chosen_place(row, passed)
+    if place is :starts(field) | :joins(field) { passed = field + 1 }
+    spec before = places
+    places.push(place)
+    prove every done in 0..position + 1 {
+      passed_before(places, done) == passed_before(before, done)
+    }
+  }
+
+  places
 }
 
 // For each `passed`, the damage of ending the record there.
 fn closing_damage<Name, Value>(fields: [Field<Name, Value>], costs: Costs) -> List<Int> {
+  claim are_endings(fields, costs, result)
+
   var damage = List.filled(fields.size + 1, 0)
   for passed in reverse 1..fields.size {
+    invariant damage.size == fields.size + 1 and damage[0] == 0
+    invariant every done in passed..fields.size + 1 {
+      damage[done] == gap_cost(fields, costs, done, fields.size)
+    }
+
     damage[passed] = damage[passed + 1] + absence_cost(fields[passed], costs)
   }
 
@@ -74,14 +117,39 @@ fn best_stage<Name, Value: Equal>(
   closing: [Int],
   later: [Penalty],
 ) -> Stage {
+  proved require position < values.size and are_endings(fields, costs, closing)
+  proved require are_least(values, fields, costs, position + 1, later)
+  claim are_least(values, fields, costs, position, result.totals)
+  claim are_best(values, fields, costs, position, result.choices)
+
   filled = filled_totals(values[position], fields, later)
+  prove every field in 0..fields.size {
+    maybe_score(filled[field]) == least_filled(values, fields, costs, position, field)
+  }
+
   onward = best_onward(fields, costs, filled)
+  prove every field in 0..fields.size + 1 {
+    maybe_score(onward[field].total) == least_onward(values, fields, costs, position, field)
+  } by {
+    onward_matches(values, fields, costs, position, filled, onward, field)
+  }
+
   skip_cost = if is_duplicate(values, position) { costs.duplicate } else { costs.stray }
 
   var stage = Stage { choices: [], totals: [] }
   stage.choices.reserve(later.size)
   stage.totals.reserve(later.size)
   for passed in 0..later.size {
+    invariant stage.choices.size == passed and stage.totals.size == passed
+    invariant every done in 0..passed {
+      stage.totals[done].score() == least(values, fields, costs, position, done)
+    }
+
+    invariant every done in 0..passed {
+      is_best_move(values, fields, costs, position, done, stage.choices[done].move)
+        and is_best_stop(values, fields, costs, position, done, stage.choices[done].is_stop)
+    }
+
     (move, total) = best_move(
       repeat: if passed > 0 and fields[passed - 1].is_repeatable {
         filled[passed - 1]
@@ -93,6 +161,9 @@ fn best_stage<Name, Value: Equal>(
       skip: later[passed].plus(damage: skip_cost),
     )
 
+    prove total.score() == least(values, fields, costs, position, passed)
+    prove is_best_move(values, fields, costs, position, passed, move)
+    prove is_best_stop(values, fields, costs, position, passed, onward[passed].is_stop)
     stage.choices.push(Choice { move, is_stop: onward[passed].is_stop })
     stage.totals.push(total)
   }
@@ -106,10 +177,16 @@ fn filled_totals<Name, Value>(
   fields: [Field<Name, Value>],
   later: [Penalty],
 ) -> List<Penalty?> {
-  List.filled_by(fields.size, field => {
-    doubt = try fields[field].doubt_of(value)
-    later[field + 1].plus(doubt: doubt)
-  })
+  claim result.size == fields.size and every field in 0..fields.size {
+    is_filled_total(value, fields, later, field, result[field])
+  }
+
+  var totals = List<Penalty?>.filled(fields.size, none)
+  for field in 0..fields.size {
+    totals[field] = run_test(fields[field], value).map(doubt => later[field + 1].plus(doubt: doubt))
+  }
+
+  totals
 }
 
 // Has an item for each field, and one for the end of the record. The earlier field wins a tie.
@@ -118,11 +195,16 @@ fn best_onward<Name, Value>(
   costs: Costs,
   filled: [Penalty?],
 ) -> List<Onward> {
+  proved require filled.size == fields.size
+  claim are_onward(fields, costs, filled, result, 0)
+
   var onward = List.filled(fields.size + 1, Onward { is_stop: false, total: none })
   for field in reverse 0..fields.size {
-    passing = onward[field + 1].total.map(rest => rest.plus(absence_cost(fields[field], costs)))
-    is_stop = filled[field] is some(total) and is_no_worse(total, passing)
-    onward[field] = Onward { is_stop, total: if is_stop { filled[field] } else { passing } }
+    invariant are_onward(fields, costs, filled, onward, field)
+
+    beyond = onward[field + 1].total.map(rest => rest.plus(absence_cost(fields[field], costs)))
+    is_stop = filled[field] is some(total) and is_no_worse(total, beyond)
+    onward[field] = Onward { is_stop, total: if is_stop { filled[field] } else { beyond } }
   }
 
   onward
@@ -143,6 +225,8 @@ fn best_move(
 }
 
 fn chosen_place(choices: [Choice], passed: Size) -> Place {
+  claim is_chosen(choices, passed, result)
+
   match choices[passed].move {
     :repeat => :joins(passed - 1)
     :advance => :joins(next_stop(choices, passed))
@@ -152,6 +236,8 @@ fn chosen_place(choices: [Choice], passed: Size) -> Place {
 }
 
 fn next_stop(choices: [Choice], first: Size) -> Size {
+  claim is_next_stop(choices, first, result)
+
   for field in first..choices.size {
     if choices[field].is_stop { return field }
   }

@@ -1,0 +1,232 @@
+// What the search's lists hold, and why following its choices gives a reading that costs `least`.
+
+part of regroup
+
+spec fn maybe_score(total: Penalty?) -> Score? { (try total).score() }
+
+spec fn are_endings<Name, Value>(
+  fields: [Field<Name, Value>],
+  costs: Costs,
+  closing: [Int],
+) -> Bool {
+  closing.size == fields.size + 1 and every passed in 0..closing.size {
+    closing[passed] == ending_score(fields, costs, passed).damage
+  }
+}
+
+spec fn are_least<Name, Value: Equal>(
+  values: [Value],
+  fields: [Field<Name, Value>],
+  costs: Costs,
+  position: Int,
+  totals: [Penalty],
+) -> Bool {
+  totals.size == fields.size + 1 and every passed in 0..totals.size {
+    totals[passed].score() == least(values, fields, costs, position, passed)
+  }
+}
+
+spec fn is_filled_total<Name, Value>(
+  value: Value,
+  fields: [Field<Name, Value>],
+  later: [Penalty],
+  field: Int,
+  total: Penalty?,
+) -> Bool {
+  doubt = doubt_in(value, fields, field) else return total is none
+  later.get(field + 1) is some(rest)
+    and maybe_score(total) == rest.score().plus(Score { damage: 0, doubt })
+}
+
+// The items from `first` on each hold the cheaper of filling a field and passing it.
+spec fn are_onward<Name, Value>(
+  fields: [Field<Name, Value>],
+  costs: Costs,
+  filled: [Penalty?],
+  onward: [Onward],
+  first: Int,
+) -> Bool {
+  first >= 0
+    and filled.size == fields.size
+    and onward.size == fields.size + 1
+    and onward[fields.size] == Onward { is_stop: false, total: none }
+    and every field in first..fields.size {
+      here = maybe_score(filled[field])
+      beyond = passing(fields[field], costs, maybe_score(onward[field + 1].total))
+      maybe_score(onward[field].total) == either(here, beyond)
+        and if onward[field].is_stop {
+          here is not none and either(here, beyond) == here
+        } else {
+          either(here, beyond) == beyond
+        }
+    }
+}
+
+proof fn onward_matches<Name, Value: Equal>(
+  values: [Value],
+  fields: [Field<Name, Value>],
+  costs: Costs,
+  position: Int,
+  filled: [Penalty?],
+  onward: [Onward],
+  first: Int,
+) {
+  require are_onward(fields, costs, filled, onward, 0), 0 <= first <= fields.size
+  require every field in 0..fields.size {
+    maybe_score(filled[field]) == least_filled(values, fields, costs, position, field)
+  }
+
+  claim maybe_score(onward[first].total) == least_onward(values, fields, costs, position, first)
+  decreases fields.size - first
+
+  if first < fields.size {
+    onward_matches(values, fields, costs, position, filled, onward, first + 1)
+  }
+}
+
+spec fn are_best<Name, Value: Equal>(
+  values: [Value],
+  fields: [Field<Name, Value>],
+  costs: Costs,
+  position: Int,
+  row: [Choice],
+) -> Bool {
+  row.size == fields.size + 1 and every passed in 0..row.size {
+    is_best_move(values, fields, costs, position, passed, row[passed].move)
+      and is_best_stop(values, fields, costs, position, passed, row[passed].is_stop)
+  }
+}
+
+spec fn is_best_move<Name, Value: Equal>(
+  values: [Value],
+  fields: [Field<Name, Value>],
+  costs: Costs,
+  position: Int,
+  passed: Int,
+  move: Move,
+) -> Bool {
+  best = least(values, fields, costs, position, passed)
+  0 <= position < values.size and match move {
+    :repeat => 0 < passed <= fields.size
+      and fields[passed - 1].is_repeatable
+      and least_filled(values, fields, costs, position, passed - 1) == best
+    :advance => passed > 0 and least_onward(values, fields, costs, position, passed) == best
+    :start => least_onward(values, fields, costs, position, 0) is some(start)
+      and ending_score(fields, costs, passed).plus(start) == best
+    :skip => least_via(values, fields, costs, position, passed, :skipped) == best
+  }
+}
+
+spec fn is_best_stop<Name, Value: Equal>(
+  values: [Value],
+  fields: [Field<Name, Value>],
+  costs: Costs,
+  position: Int,
+  field: Int,
+  is_stop: Bool,
+) -> Bool {
+  if not (0 <= field < fields.size) { return not is_stop }
+  best = least_onward(values, fields, costs, position, field)
+  if is_stop {
+    best is not none and best == least_filled(values, fields, costs, position, field)
+  } else {
+    best == passing(fields[field], costs, least_onward(values, fields, costs, position, field + 1))
+  }
+}
+
+spec fn is_next_stop(row: [Choice], first: Int, stop: Int) -> Bool {
+  0 <= first <= stop < row.size
+    and row[stop].is_stop
+    and every field in first..stop { not row[field].is_stop }
+}
+
+spec fn is_chosen(row: [Choice], passed: Int, place: Place) -> Bool {
+  0 <= passed < row.size and match row[passed].move {
+    :repeat => place is :joins(field) and field == passed - 1
+    :advance => place is :joins(field) and is_next_stop(row, passed, field)
+    :start => place is :starts(field) and is_next_stop(row, 0, field)
+    :skip => place is :skipped
+  }
+}
+
+spec fn follows(choices: [List<Choice>], places: [Place]) -> Bool {
+  places.size <= choices.size and every position in 0..places.size {
+    is_chosen(choices[position], passed_before(places, position), places[position])
+  }
+}
+
+proof fn next_stop_costs_least<Name, Value: Equal>(
+  values: [Value],
+  fields: [Field<Name, Value>],
+  costs: Costs,
+  position: Int,
+  row: [Choice],
+  first: Int,
+  stop: Int,
+) {
+  require are_best(values, fields, costs, position, row), is_next_stop(row, first, stop)
+  claim least_filled(values, fields, costs, position, stop) is some(filled)
+    and least_onward(values, fields, costs, position, first)
+      == filled.plus(Score { damage: gap_cost(fields, costs, first, stop), doubt: 0 })
+  decreases stop - first
+
+  if first < stop {
+    next_stop_costs_least(values, fields, costs, position, row, first + 1, stop)
+  }
+}
+
+proof fn best_choice_costs_least<Name, Value: Equal>(
+  values: [Value],
+  fields: [Field<Name, Value>],
+  costs: Costs,
+  position: Int,
+  row: [Choice],
+  passed: Int,
+  place: Place,
+) {
+  require 0 <= position < values.size
+  require are_best(values, fields, costs, position, row), is_chosen(row, passed, place)
+  claim may_go(values[position], fields, passed, place)
+  claim least_via(values, fields, costs, position, passed, place)
+    == least(values, fields, costs, position, passed)
+
+  if place is :starts(field) {
+    next_stop_costs_least(values, fields, costs, position, row, 0, field)
+  }
+
+  if place is :joins(field) and field >= passed {
+    next_stop_costs_least(values, fields, costs, position, row, passed, field)
+  }
+}
+
+// The first `count` places are allowed, and keep the lowest total within reach.
+proof fn best_choices_cost_least<Name, Value: Equal>(
+  values: [Value],
+  fields: [Field<Name, Value>],
+  costs: Costs,
+  choices: [List<Choice>],
+  places: [Place],
+  count: Int,
+) {
+  require 0 <= count <= values.size, choices.size == values.size, places.size == values.size
+  require follows(choices, places)
+  require every position in 0..values.size {
+    are_best(values, fields, costs, position, choices[position])
+  }
+
+  claim every position in 0..count {
+    may_go(values[position], fields, passed_before(places, position), places[position])
+  }
+
+  claim least(values, fields, costs, 0, 0)
+    == score_before(values, fields, costs, places, count)
+      .plus(least(values, fields, costs, count, passed_before(places, count)))
+  decreases count
+
+  if count > 0 {
+    last = count - 1
+    passed = passed_before(places, last)
+    best_choices_cost_least(values, fields, costs, choices, places, last)
+    best_choice_costs_least(values, fields, costs, last, choices[last], passed, places[last])
+  }
+}

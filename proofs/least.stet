@@ -1,0 +1,168 @@
+// Why the search finds the cheapest reading. Its totals equal `least`, which no reading can beat.
+
+part of regroup
+
+// The least that the values from a position on can cost.
+spec fn least<Name, Value: Equal>(
+  values: [Value],
+  fields: [Field<Name, Value>],
+  costs: Costs,
+  position: Int,
+  passed: Int,
+) -> Score {
+  decreases (max(values.size - position, 0), fields.size + 2)
+
+  ending = ending_score(fields, costs, passed)
+  if not (0 <= position < values.size) { return ending }
+  var best = step_score(values, fields, costs, position, passed, :skipped)
+    .plus(least(values, fields, costs, position + 1, passed))
+
+  if least_onward(values, fields, costs, position, 0) is some(start) {
+    best = lesser(ending.plus(start), best)
+  }
+
+  if 0 < passed <= fields.size {
+    if least_onward(values, fields, costs, position, passed) is some(advance) {
+      best = lesser(advance, best)
+    }
+
+    if fields[passed - 1].is_repeatable
+        and least_filled(values, fields, costs, position, passed - 1) is some(repeat) {
+      best = lesser(repeat, best)
+    }
+  }
+
+  best
+}
+
+// The same, if the first of them goes in a given field or a later one.
+spec fn least_onward<Name, Value: Equal>(
+  values: [Value],
+  fields: [Field<Name, Value>],
+  costs: Costs,
+  position: Int,
+  field: Int,
+) -> Score? {
+  decreases (max(values.size - position, 0), max(fields.size + 1 - field, 0))
+
+  if not (0 <= field < fields.size) { return none }
+  either(
+    least_filled(values, fields, costs, position, field),
+    passing(fields[field], costs, least_onward(values, fields, costs, position, field + 1)),
+  )
+}
+
+// The same, if the first of them goes in a given field.
+spec fn least_filled<Name, Value: Equal>(
+  values: [Value],
+  fields: [Field<Name, Value>],
+  costs: Costs,
+  position: Int,
+  field: Int,
+) -> Score? {
+  decreases (max(values.size - position, 0), 0)
+
+  if not (0 <= position < values.size) { return none }
+  doubt = try doubt_in(values[position], fields, field)
+  least(values, fields, costs, position + 1, field + 1).plus(Score { damage: 0, doubt })
+}
+
+spec fn lesser(a: Score, b: Score) -> Score {
+  if a.is_at_most(b) { a } else { b }
+}
+
+spec fn either(a: Score?, b: Score?) -> Score? {
+  first = a else return b
+  if b is some(second) { lesser(first, second) } else { first }
+}
+
+// Adds the cost of leaving a field empty.
+spec fn passing<Name, Value>(field: Field<Name, Value>, costs: Costs, rest: Score?) -> Score? {
+  (try rest).plus(Score { damage: if field.is_optional { 0 } else { costs.missing }, doubt: 0 })
+}
+
+// Leaving out fields to reach a later one is among the ways that `least_onward` tries.
+proof fn onward_is_least<Name, Value: Equal>(
+  values: [Value],
+  fields: [Field<Name, Value>],
+  costs: Costs,
+  position: Int,
+  first: Int,
+  field: Int,
+) {
+  require 0 <= first <= field < fields.size
+  claim if least_filled(values, fields, costs, position, field) is some(filled) {
+    least_onward(values, fields, costs, position, first) is some(onward)
+      and onward.is_at_most(filled.plus(Score {
+        damage: gap_cost(fields, costs, first, field),
+        doubt: 0,
+      }))
+  }
+
+  decreases field - first
+
+  if first < field {
+    onward_is_least(values, fields, costs, position, first + 1, field)
+  }
+}
+
+// What the values from a position on cost at least, if the first of them goes in a given place.
+spec fn least_via<Name, Value: Equal>(
+  values: [Value],
+  fields: [Field<Name, Value>],
+  costs: Costs,
+  position: Int,
+  passed: Int,
+  place: Place,
+) -> Score {
+  require 0 <= position < values.size
+
+  step_score(values, fields, costs, position, passed, place)
+    .plus(least(values, fields, costs, position + 1, passed_after(passed, place)))
+}
+
+proof fn no_place_is_cheaper<Name, Value: Equal>(
+  values: [Value],
+  fields: [Field<Name, Value>],
+  costs: Costs,
+  position: Int,
+  passed: Int,
+  place: Place,
+) {
+  require 0 <= position < values.size, may_go(values[position], fields, passed, place)
+  claim least(values, fields, costs, position, passed)
+    .is_at_most(least_via(values, fields, costs, position, passed, place))
+
+  if place is :starts(field) | :joins(field) {
+    prove least_filled(values, fields, costs, position, field)
+      == least(values, fields, costs, position + 1, field + 1)
+        .plus(Score { damage: 0, doubt: doubt_in(values[position], fields, field) else 0 })
+  }
+
+  if place is :starts(field) { onward_is_least(values, fields, costs, position, 0, field) }
+  if place is :joins(field) and field >= passed {
+    onward_is_least(values, fields, costs, position, passed, field)
+  }
+}
+
+// No reading of the first values leads to a lower total than `least` promised at the start.
+proof fn no_reading_is_cheaper<Name, Value: Equal>(
+  values: [Value],
+  fields: [Field<Name, Value>],
+  costs: Costs,
+  places: [Place],
+  position: Int,
+) {
+  require is_allowed(values, fields, places), 0 <= position <= values.size
+  claim least(values, fields, costs, 0, 0).is_at_most(
+    score_before(values, fields, costs, places, position)
+      .plus(least(values, fields, costs, position, passed_before(places, position)))
+  )
+  decreases position
+
+  if position > 0 {
+    last = position - 1
+    no_reading_is_cheaper(values, fields, costs, places, last)
+    no_place_is_cheaper(values, fields, costs, last, passed_before(places, last), places[last])
+  }
+}

@@ -1,0 +1,142 @@
+// What a reading may do, and what it costs. The claims are written in these terms. None of this is
+// compiled, and it shares no helper with the code that it judges.
+
+part of regroup
+
+// A Penalty whose numbers have no limit.
+pub spec data Score { damage: Int, doubt: Int }
+
+pub spec fn Score.plus(self, other: Score) -> Score {
+  Score { damage: @damage + other.damage, doubt: @doubt + other.doubt }
+}
+
+pub spec fn Score.is_at_most(self, other: Score) -> Bool {
+  @damage < other.damage or (@damage == other.damage and @doubt <= other.doubt)
+}
+
+pub spec fn Penalty.score(self) -> Score { Score { damage: @damage, doubt: @doubt } }
+
+// Whether these places make a reading of the whole list.
+pub spec fn is_allowed<Name, Value>(
+  values: [Value],
+  fields: [Field<Name, Value>],
+  places: [Place],
+) -> Bool {
+  places.size == values.size and every position in 0..places.size {
+    may_go(values[position], fields, passed_before(places, position), places[position])
+  }
+}
+
+// The penalty of an allowed reading.
+pub spec fn score_of<Name, Value: Equal>(
+  values: [Value],
+  fields: [Field<Name, Value>],
+  costs: Costs,
+  places: [Place],
+) -> Score {
+  score_before(values, fields, costs, places, places.size)
+    .plus(ending_score(fields, costs, passed_before(places, places.size)))
+}
+
+// The number of fields up to and including the last one that was filled, or 0 if none has been.
+spec fn passed_before(places: [Place], position: Int) -> Int {
+  claim result >= 0
+
+  if not (0 < position <= places.size) { return 0 }
+  passed_after(passed_before(places, position - 1), places[position - 1])
+}
+
+spec fn passed_after(passed: Int, place: Place) -> Int {
+  if place is :starts(field) | :joins(field) { field + 1 } else { passed }
+}
+
+spec fn may_go<Name, Value>(
+  value: Value,
+  fields: [Field<Name, Value>],
+  passed: Int,
+  place: Place,
+) -> Bool {
+  match place {
+    :skipped => true
+    :starts(field) => doubt_in(value, fields, field) is not none
+    :joins(field) => doubt_in(value, fields, field) is not none
+      and passed > 0
+      and (field >= passed or (field == passed - 1 and fields[field].is_repeatable))
+  }
+}
+
+spec fn doubt_in<Name, Value>(value: Value, fields: [Field<Name, Value>], field: Int) -> Doubt? {
+  opaque
+
+  claim if result is not none { 0 <= field < fields.size }
+
+  if 0 <= field < fields.size { run_test(fields[field], value) } else { none }
+}
+
+spec fn score_before<Name, Value: Equal>(
+  values: [Value],
+  fields: [Field<Name, Value>],
+  costs: Costs,
+  places: [Place],
+  position: Int,
+) -> Score {
+  last = position - 1
+  if not (0 <= last < min(places.size, values.size)) { return Score { damage: 0, doubt: 0 } }
+  score_before(values, fields, costs, places, last)
+    .plus(step_score(values, fields, costs, last, passed_before(places, last), places[last]))
+}
+
+// What one value's place adds to the penalty.
+spec fn step_score<Name, Value: Equal>(
+  values: [Value],
+  fields: [Field<Name, Value>],
+  costs: Costs,
+  position: Int,
+  passed: Int,
+  place: Place,
+) -> Score {
+  require 0 <= position < values.size
+
+  value = values[position]
+  match place {
+    :skipped => {
+      is_copy = position > 0 and values[position - 1] == value
+      Score { damage: if is_copy { costs.duplicate } else { costs.stray }, doubt: 0 }
+    }
+    :joins(field) => Score {
+      damage: gap_cost(fields, costs, passed, field),
+      doubt: doubt_in(value, fields, field) else 0,
+    }
+    :starts(field) => ending_score(fields, costs, passed).plus(Score {
+      damage: gap_cost(fields, costs, 0, field),
+      doubt: doubt_in(value, fields, field) else 0,
+    })
+  }
+}
+
+// What it costs to end the open record, if there is one.
+spec fn ending_score<Name, Value>(
+  fields: [Field<Name, Value>],
+  costs: Costs,
+  passed: Int,
+) -> Score {
+  Score {
+    damage: if passed > 0 { gap_cost(fields, costs, passed, fields.size) } else { 0 },
+    doubt: 0,
+  }
+}
+
+// What it costs to leave the fields in first..end empty.
+spec fn gap_cost<Name, Value>(
+  fields: [Field<Name, Value>],
+  costs: Costs,
+  first: Int,
+  end: Int,
+) -> Int {
+  claim result >= 0
+  decreases max(end - first, 0)
+
+  if not (0 <= first < end <= fields.size) { return 0 }
+  gap_cost(fields, costs, first + 1, end)
+    + if fields[first].is_optional { 0 } else { costs.missing }
+}

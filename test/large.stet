@@ -1,0 +1,32 @@
+// Reads a long table and a wide one, each of about a million values, with a cell lost here and
+// there. A search that took quadratic time in either size wouldn't finish.
+import regroup { Field }
+
+data WrongReading { rows: Int, columns: Int }
+
+// The table's cells are numbered in order, so a cell's number says where it belongs.
+fn is_in_column(cell: Int, column: Int, columns: Int) -> Bool { cell % columns == column }
+
+fn is_lost(cell: Int) -> Bool { cell % 1009 == 0 }
+
+fn read_table(rows: Int, columns: Int) {
+  cells = List.filled_by(rows * columns, cell => cell)
+  fields = List.filled_by(columns, column => Field.new(column, is_in_column(_, column, columns)))
+  reading = regroup.read(cells.filter(cell => not is_lost(cell)), fields)
+
+  var is_right = reading.records.size == rows and reading.skipped.is_empty()
+  for row, record in reading.records {
+    if record.cells.any(cell => cell.value != row * columns + cell.field) { is_right = false }
+  }
+
+  gaps = reading.damage.filter_map(damage => {
+    if damage.kind is :missing(gap) { gap.record * columns + gap.field } else { none }
+  })
+
+  if not is_right or gaps != cells.filter(is_lost) { fail WrongReading { rows, columns } }
+}
+
+fn main() {
+  read_table(rows: 100_000, columns: 10)
+  read_table(rows: 10_000, columns: 100)
+}
