@@ -35,8 +35,13 @@ fn gather_records<Name: Copy, Value: Copy>(
   fields: [Field<Name, Value>],
   places: [Place],
 ) -> List<Record<Name, Value>> {
+  claim are_records_of(values, fields, places, result)
+
   var records = List<Record<Name, Value>>()
   for position, place in places {
+    invariant cell_positions(records) == placed_positions(places, position)
+    invariant every record in records { is_record_of(values, fields, places, record) }
+
     :starts(field) | :joins(field) = place else continue
     cell = Cell { position, field: fields[field].name, value: values[position] }
     if place is :starts(_) {
@@ -50,8 +55,12 @@ fn gather_records<Name: Copy, Value: Copy>(
 }
 
 fn gather_skipped<Value: Copy>(values: [Value], places: [Place]) -> List<Skipped<Value>> {
+  claim are_skipped_by(values, places, result)
+
   var skipped = List<Skipped<Value>>()
   for position, place in places {
+    invariant skipped.map(each => Int(each.position)) == skipped_positions(places, position)
+
     if place is :skipped { skipped.push(Skipped { position, value: values[position] }) }
   }
 

@@ -13,6 +13,8 @@ pub fn read<Name: Copy, Value: Copy + Equal>(
   costs: Costs = Costs {},
 ) -> Reading<Name, Value> {
   claim is_allowed(values, fields, result.places)
+  claim are_records_of(values, fields, result.places, result.records)
+  claim are_skipped_by(values, result.places, result.skipped)
   claim result.penalty.score() == score_of(values, fields, costs, result.places)
   claim every other: List<Place> {
     if is_allowed(values, fields, other) {

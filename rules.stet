@@ -38,6 +38,57 @@ pub spec fn score_of<Name, Value: Equal>(
     .plus(ending_score(fields, costs, passed_before(places, places.size)))
 }
 
+// Whether the records have each value that isn't skipped, once and in order, and as its place says.
+pub spec fn are_records_of<Name, Value>(
+  values: [Value],
+  fields: [Field<Name, Value>],
+  places: [Place],
+  records: [Record<Name, Value>],
+) -> Bool {
+  cell_positions(records) == placed_positions(places, places.size)
+    and every record in records { is_record_of(values, fields, places, record) }
+}
+
+// Whether the list has each value that's skipped, once and in order.
+pub spec fn are_skipped_by<Value>(
+  values: [Value],
+  places: [Place],
+  skipped: [Skipped<Value>],
+) -> Bool {
+  skipped.map(each => Int(each.position)) == skipped_positions(places, places.size)
+    and every each in skipped {
+      each.position < values.size and identical(each.value, values[each.position])
+    }
+}
+
+spec fn placed_positions(places: [Place], end: Int) -> [Int] {
+  range_list(0, end).filter(position => places.get(position) is not some(:skipped))
+}
+
+spec fn skipped_positions(places: [Place], end: Int) -> [Int] {
+  range_list(0, end).filter(position => places.get(position) is some(:skipped))
+}
+
+spec fn cell_positions<Name, Value>(records: [Record<Name, Value>]) -> [Int] {
+  records.flat_map(record => record.cells.map(cell => Int(cell.position)))
+}
+
+spec fn is_record_of<Name, Value>(
+  values: [Value],
+  fields: [Field<Name, Value>],
+  places: [Place],
+  record: Record<Name, Value>,
+) -> Bool {
+  record.cells.size > 0 and every index, cell in record.cells {
+    cell.position < min(values.size, places.size)
+      and identical(cell.value, values[cell.position])
+      and (index == 0) == (places[cell.position] is :starts(_))
+      and places[cell.position] is :starts(field) | :joins(field)
+      and field < fields.size
+      and identical(cell.field, fields[field].name)
+  }
+}
+
 // The number of fields up to and including the last one that was filled, or 0 if none has been.
 spec fn passed_before(places: [Place], position: Int) -> Int {
   claim result >= 0
