@@ -19,8 +19,18 @@ fn find_damage<Name: Copy, Value: Equal>(
   fields: [Field<Name, Value>],
   places: [Place],
 ) -> List<Damage<Name>> {
+  proved require is_allowed(values, fields, places)
+  claim every costs: Costs {
+    cost_of_damage(result, costs) == score_of(values, fields, costs, places).damage
+  }
+
   var damage = List<Damage<Name>>(), started: Size = 0, passed: Size = 0
   for position, place in places {
+    invariant passed == passed_before(places, position) and (started > 0) == (passed > 0)
+    invariant every costs: Costs {
+      cost_of_damage(damage, costs) == score_before(values, fields, costs, places, position).damage
+    }
+
     match place {
       :skipped => {
         kind: DamageKind<Name> = if is_duplicate(values, position) { :duplicate } else { :stray }
@@ -61,7 +71,19 @@ fn add_gaps<Name: Copy, Value>(
 ) {
   from empty
 
-  for field in empty {
+  claim every costs: Costs {
+    cost_of_damage(damage, costs)
+      == cost_of_damage(old damage, costs)
+        + costs.missing * empty.count(field => not field.is_optional)
+  }
+
+  for index, field in empty {
+    invariant every costs: Costs {
+      cost_of_damage(damage, costs)
+        == cost_of_damage(old damage, costs)
+          + costs.missing * empty[..index].count(each => not each.is_optional)
+    }
+
     if not field.is_optional {
       damage.push(Damage { position, kind: :missing(Gap { record, field: field.name }) })
     }

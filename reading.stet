@@ -35,15 +35,28 @@ fn gather_records<Name: Copy, Value: Copy>(
   fields: [Field<Name, Value>],
   places: [Place],
 ) -> List<Record<Name, Value>> {
+  proved require is_allowed(values, fields, places)
   claim are_records_of(values, fields, places, result)
+  claim result.sum(record => record.cells.size) == places.count(place => place is not :skipped)
+  claim every record in result {
+    every cell in record.cells { is_accepted(fields, cell) }
+  }
 
   var records = List<Record<Name, Value>>()
   for position, place in places {
     invariant cell_positions(records) == placed_positions(places, position)
     invariant every record in records { is_record_of(values, fields, places, record) }
+    invariant records.sum(record => record.cells.size)
+      == places[..position].count(each => each is not :skipped)
+    invariant every record in records {
+      every cell in record.cells { is_accepted(fields, cell) }
+    }
 
     :starts(field) | :joins(field) = place else continue
     cell = Cell { position, field: fields[field].name, value: values[position] }
+    prove doubt_in(values[position], fields, field) is not none
+    prove run_test(fields[field], cell.value) is not none
+    prove is_accepted(fields, cell)
     if place is :starts(_) {
       records.push(Record { cells: [cell] })
     } else {
@@ -56,6 +69,7 @@ fn gather_records<Name: Copy, Value: Copy>(
 
 fn gather_skipped<Value: Copy>(values: [Value], places: [Place]) -> List<Skipped<Value>> {
   claim are_skipped_by(values, places, result)
+  claim result.size + places.count(place => place is not :skipped) == places.size
 
   var skipped = List<Skipped<Value>>()
   for position, place in places {

@@ -12,14 +12,33 @@ pub fn read<Name: Copy, Value: Copy + Equal>(
   fields: [Field<Name, Value>],
   costs: Costs = Costs {},
 ) -> Reading<Name, Value> {
+  // The places make a reading, and the rest of the result describes that reading.
   claim is_allowed(values, fields, result.places)
   claim are_records_of(values, fields, result.places, result.records)
   claim are_skipped_by(values, result.places, result.skipped)
   claim result.penalty.score() == score_of(values, fields, costs, result.places)
+  claim cost_of_damage(result.damage, costs) == result.penalty.damage
+
+  // No reading is cheaper.
   claim every other: List<Place> {
     if is_allowed(values, fields, other) {
       result.penalty.score().is_at_most(score_of(values, fields, costs, other))
     }
+  }
+
+  // A list that can be read without damage is never called damaged.
+  claim every other: List<Place> {
+    if is_allowed(values, fields, other) and score_of(values, fields, costs, other).damage == 0 {
+      result.damage.is_empty()
+    }
+  }
+
+  // No value is lost or made up.
+  claim result.records.sum(record => record.cells.size) + result.skipped.size == values.size
+
+  // No record has a value under the name of a field that rejects it.
+  claim every record in result.records {
+    every cell in record.cells { is_accepted(fields, cell) }
   }
 
   Assignment { places, penalty } = cheapest_assignment(values, fields, costs)

@@ -61,6 +61,26 @@ pub spec fn are_skipped_by<Value>(
     }
 }
 
+// Whether a field that has the cell's name accepts its value.
+pub spec fn is_accepted<Name, Value>(
+  fields: [Field<Name, Value>],
+  cell: Cell<Name, Value>,
+) -> Bool {
+  any field in fields {
+    identical(field.name, cell.field) and run_test(field, cell.value) is not none
+  }
+}
+
+pub spec fn cost_of_damage<Name>(damage: [Damage<Name>], costs: Costs) -> Int {
+  claim result >= damage.size
+
+  damage.sum(each => match each.kind {
+    :missing(_) => Int(costs.missing)
+    :stray => Int(costs.stray)
+    :duplicate => Int(costs.duplicate)
+  })
+}
+
 spec fn placed_positions(places: [Place], end: Int) -> [Int] {
   range_list(0, end).filter(position => places.get(position) is not some(:skipped))
 }
@@ -184,6 +204,10 @@ spec fn gap_cost<Name, Value>(
   first: Int,
   end: Int,
 ) -> Int {
+  claim if 0 <= first <= end <= fields.size {
+    result == costs.missing * fields[first..end].count(field => not field.is_optional)
+  }
+
   claim result >= 0
   decreases max(end - first, 0)
 
