@@ -1,2 +1,98 @@
 # regroup
-Regroups a flat list of values into records with a known order of fields. SPEC.md describes it.
+Regroups a flat list of values into records with a known order of fields, and recovers its place
+after missing, repeated or stray values. Use it on a table that was copied as one long column, where
+one lost cell would otherwise throw off every record after it.
+
+Add it to your project with `stet add PATH_TO_THIS_FOLDER local/regroup`.
+
+```stet
+import local/regroup { Field }
+
+fn is_age(text: Str) -> Bool { text.to_int() is not none }
+
+fn is_name(text: Str) -> Bool { not text.is_blank() and not is_age(text) }
+
+fn main() {
+  lines = "Ann\n34\nBo\nCy\n41".lines()
+  reading = regroup.read(lines, [Field.new("name", is_name), Field.new("age", is_age)])
+  for record in reading.records {
+    Console.print("{record.get("name") else "?"} is {record.get("age") else "?"}")
+  }
+
+  for damage in reading.damage {
+    Console.print(match damage.kind {
+      :missing(gap) => "no {gap.field} before line {damage.position + 1}"
+      :stray | :duplicate => "skipped line {damage.position + 1}"
+    })
+  }
+}
+```
+```
+Ann is 34
+Bo is ?
+Cy is 41
+no age before line 4
+```
+demo/main.stet is a longer example, with every kind of field and of damage.
+
+## Describing the fields
+| Write | For a field |
+|-|-|
+| `Field.new(name, accepts)` | whose test returns a Bool |
+| `Field.graded(name, doubt_of)` | whose test returns none to reject a value, or else a doubt from 0 (a perfect fit) to 65,535 |
+| `field.optional()` | that a record may leave out |
+| `field.repeatable()` | that may take several values in a row |
+
+A test is a named function, or a call with `_` for the value, as in `is_between(_, 0, 120)`. It isn't
+a closure. Names and values can be of any type that can be copied and compared. If your values are a
+`List<Text>` and your tests take a `Str`, say so with `Field<Str, Text>.new(…)`.
+
+## What comes back
+`read(values, fields)` never fails, since any value can be skipped. **So look at `damage`** before
+you trust the records. Positions and indexes count from 0.
+
+| Part | What it holds |
+|-|-|
+| `records` | Each has `cells`, with a `position`, a `field` and a `value`. `get(name)` returns a field's first value or none, and `get_all(name)` returns them all. |
+| `skipped` | The `position` and `value` of each value that's in no record. |
+| `damage` | The `position` and `kind` of each fault that was assumed, in order. It's empty if the reading is clean. |
+| `places` | Where each value went: `:starts(field)` a new record, `:joins(field)` the open one, or `:skipped`. Here a field is its index. |
+| `penalty` | The total cost of the `damage`, and the total `doubt` about the placed values. |
+
+## Which reading wins
+| Damage | Default cost | Its position |
+|-|-|-|
+| `:missing(gap)`: `gap.record` has no value for the required `gap.field` | 2 | The next value that wasn't skipped, or the list's size |
+| `:stray`: a value was skipped | 3 | That value |
+| `:duplicate`: a value was skipped, and equals the one just before it | 1 | That value |
+
+To change the costs, pass a third argument such as `Costs { missing: 4 }`. Each is from 1 to 65,535.
+
+The reading with the least damage wins, and doubt only decides between those whose damage costs the
+same. So a clean reading always beats a damaged one, even if its values fit badly. If two fields
+accept each other's values, two lost cells can cancel out and go unreported, so **have each test
+reject all that it safely can.** A high `penalty.doubt` is a sign that this has happened.
+
+In a tie, the first value on which the readings differ decides. It goes to the earliest field of the
+open record, or else the earliest field of a new record, and is skipped as a last resort.
+
+Time and memory grow with the number of values times the number of fields. A million values take
+about a second and 300 MB with 100 fields.
+
+## What's proved
+These hold for every call of `read` that returns, whatever the fields' tests say. A panic in a test
+is a panic in `read`. The proofs are checked with Int for the names and the values.
+- Every value is in exactly one record or in the skipped list, unchanged and in order.
+- No field receives a value that its test rejects.
+- No record is empty, its fields are in order, and only a repeatable one has several values.
+- `penalty` is the reading's true penalty, and no other reading has a lower one.
+- If the list can be read without damage, none is reported.
+- The costs of the reported damage add up to `penalty.damage`.
+
+The claims are on `read` in regroup.stet, and rules.stet defines their terms.
+
+## What's only tested
+- Which position, record and field each damage report names.
+- How ties are settled, by comparing with a model that tries every reading.
+- The four calls that make a field, `get` and `get_all`.
+- That `read` returns. Its indexes and sums are checked as it runs.

@@ -1,0 +1,58 @@
+// A program that uses the package. A staff table was copied from a web page, and arrived as one
+// column, with a page number in it, a name pasted twice and a city lost.
+import regroup { Doubt, Field }
+
+const pasted = """
+  Ann Lee
+  Oslo
+  +47 555 0101
+  34
+  Bo Chen
+  29
+  -- page 2 --
+  Cy Diaz
+  Cy Diaz
+  New York
+  +1 555 0102
+  +1 555 0103
+  41
+  """
+
+fn is_words(text: Str) -> Bool {
+  not text.is_blank() and text.bytes.all(byte => byte.is_letter() or byte == ' ')
+}
+
+// A name usually has two words, but one isn't impossible.
+fn doubt_of_name(text: Str) -> Doubt? {
+  if not is_words(text) { none } else if text.has(' ') { 0 } else { 5 }
+}
+
+fn is_phone(text: Str) -> Bool { text.starts_with("+") }
+
+fn is_age(text: Str) -> Bool { text.to_int() is some(age) and 0 <= age <= 120 }
+
+fn main() {
+  lines = pasted.lines()
+  reading = regroup.read(lines, [
+    Field.graded("name", doubt_of_name),
+    Field.new("city", is_words),
+    Field.new("phone", is_phone).optional().repeatable(),
+    Field.new("age", is_age),
+  ])
+
+  for record in reading.records {
+    name = record.get("name") else "?"
+    city = record.get("city") else "?"
+    age = record.get("age") else "?"
+    Console.print("{name} | {city} | {record.get_all("phone").join(", ")} | {age}")
+  }
+
+  for damage in reading.damage {
+    line = damage.position + 1
+    Console.print(match damage.kind {
+      :missing(gap) => "before line {line}: record {gap.record + 1} has no {gap.field}"
+      :stray => "line {line}: skipped the stray value {lines[damage.position]}"
+      :duplicate => "line {line}: skipped a second {lines[damage.position]}"
+    })
+  }
+}

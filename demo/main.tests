@@ -1,0 +1,14 @@
+import system { FakeStdout }
+
+test "the table is recovered, and its three faults are reported" {
+  var stdout = FakeStdout.new()
+  with Console = edit stdout { main() }
+  expect stdout.out.utf8_lossy().lines() == [
+    "Ann Lee | Oslo | +47 555 0101 | 34",
+    "Bo Chen | ? |  | 29",
+    "Cy Diaz | New York | +1 555 0102, +1 555 0103 | 41",
+    "before line 6: record 2 has no city",
+    "line 7: skipped the stray value -- page 2 --",
+    "line 9: skipped a second Cy Diaz",
+  ]
+}
