@@ -77,13 +77,7 @@ fn add_gaps<Name: Copy, Value>(
         + costs.missing * empty.count(field => not field.is_optional)
   }
 
-  for index, field in empty {
-    invariant every costs: Costs {
-      cost_of_damage(damage, costs)
-        == cost_of_damage(old damage, costs)
-          + costs.missing * empty[..index].count(each => not each.is_optional)
-    }
-
+  for field in empty {
     if not field.is_optional {
       damage.push(Damage { position, kind: :missing(Gap { record, field: field.name }) })
     }

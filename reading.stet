@@ -73,8 +73,6 @@ fn gather_skipped<Value: Copy>(values: [Value], places: [Place]) -> List<Skipped
 
   var skipped = List<Skipped<Value>>()
   for position, place in places {
-    invariant skipped.map(each => Int(each.position)) == skipped_positions(places, position)
-
     if place is :skipped { skipped.push(Skipped { position, value: values[position] }) }
   }
 

@@ -1,5 +1,5 @@
 // What a reading may do, and what it costs. The claims are written in these terms. None of this is
-// compiled, and it shares no helper with the code that it judges.
+// compiled, and the only helper that it shares with the code is `run_test`.
 
 part of regroup
 

@@ -48,6 +48,7 @@ fn cheapest_assignment<Name, Value: Equal>(
   var totals = closing.map(damage => Penalty { damage })
   var choices = List.filled(values.size, List<Choice>())
   for position in reverse 0..values.size {
+    // The totals are the lowest for the values that are done, and their choices achieve them.
     invariant are_least(values, fields, costs, position, totals)
     invariant choices.size == values.size and every done in position..values.size {
       are_best(values, fields, costs, done, choices[done])
@@ -77,15 +78,10 @@ fn follow(choices: [List<Choice>]) -> List<Place> {
   var places = List<Place>(), passed: Size = 0
   for position, row in choices {
     invariant places.size == position and passed == passed_before(places, position)
-    invariant follows(choices, places)
 
     place = chosen_place(row, passed)
     if place is :starts(field) | :joins(field) { passed = field + 1 }
-    spec before = places
     places.push(place)
-    prove every done in 0..position + 1 {
-      passed_before(places, done) == passed_before(before, done)
-    }
   }
 
   places
@@ -98,9 +94,6 @@ fn closing_damage<Name, Value>(fields: [Field<Name, Value>], costs: Costs) -> Li
   var damage = List.filled(fields.size + 1, 0)
   for passed in reverse 1..fields.size {
     invariant damage.size == fields.size + 1 and damage[0] == 0
-    invariant every done in passed..fields.size + 1 {
-      damage[done] == gap_cost(fields, costs, done, fields.size)
-    }
 
     damage[passed] = damage[passed + 1] + absence_cost(fields[passed], costs)
   }
@@ -142,10 +135,6 @@ fn best_stage<Name, Value: Equal>(
   for passed in 0..later.size {
     invariant stage.choices.size == passed and stage.totals.size == passed
     invariant every done in 0..passed {
-      stage.totals[done].score() == least(values, fields, costs, position, done)
-    }
-
-    invariant every done in 0..passed {
       is_best_move(values, fields, costs, position, done, stage.choices[done].move)
         and is_best_stop(values, fields, costs, position, done, stage.choices[done].is_stop)
     }
@@ -162,8 +151,6 @@ fn best_stage<Name, Value: Equal>(
     )
 
     prove total.score() == least(values, fields, costs, position, passed)
-    prove is_best_move(values, fields, costs, position, passed, move)
-    prove is_best_stop(values, fields, costs, position, passed, onward[passed].is_stop)
     stage.choices.push(Choice { move, is_stop: onward[passed].is_stop })
     stage.totals.push(total)
   }

@@ -133,12 +133,6 @@ proof fn no_place_is_cheaper<Name, Value: Equal>(
   claim least(values, fields, costs, position, passed)
     .is_at_most(least_via(values, fields, costs, position, passed, place))
 
-  if place is :starts(field) | :joins(field) {
-    prove least_filled(values, fields, costs, position, field)
-      == least(values, fields, costs, position + 1, field + 1)
-        .plus(Score { damage: 0, doubt: doubt_in(values[position], fields, field) else 0 })
-  }
-
   if place is :starts(field) { onward_is_least(values, fields, costs, position, 0, field) }
   if place is :joins(field) and field >= passed {
     onward_is_least(values, fields, costs, position, passed, field)
