@@ -17,3 +17,10 @@
 4. No other reading has a lower penalty. If my list can be read without damage, it is.
 5. I'm told of every skipped value and of every required field that was left empty, and of nothing
    else.
+
+## Other rules
+- Fields may share a name. They're filled separately, and `get` and `get_all` look in all of them.
+- With no fields, every value is skipped. With no values, there are no records and no damage.
+- A table that's cut off at either end is damaged like any other, so its first or last record is
+  reported to lack fields, or is skipped if that's cheaper.
+- Only single values count as duplicates. A whole record that was pasted twice is two records.

@@ -71,7 +71,7 @@ To change the costs, pass a third argument such as `Costs { missing: 4 }`. Each 
 The reading with the least damage wins, and doubt only decides between those whose damage costs the
 same. So a clean reading always beats a damaged one, even if its values fit badly. If two fields
 accept each other's values, two lost cells can cancel out and go unreported, so **have each test
-reject all that it safely can.** A high `penalty.doubt` is a sign that this has happened.
+reject all that it safely can.** With graded tests, a high `penalty.doubt` is a sign of that.
 
 In a tie, the first value on which the readings differ decides. It goes to the earliest field of the
 open record, or else the earliest field of a new record, and is skipped as a last resort.
@@ -80,8 +80,9 @@ Time and memory grow with the number of values times the number of fields. A mil
 about a second and 300 MB with 100 fields.
 
 ## What's proved
-These hold for every call of `read` that returns, whatever the fields' tests say. A panic in a test
-is a panic in `read`. The proofs are checked with Int for the names and the values.
+These hold for every call of `read` that returns. A panic in a field's test is a panic in `read`.
+The proofs are checked here with Int and Str for the names and the values. If a claim of yours relies
+on one, it's proved again for your own types and tests.
 - Every value is in exactly one record or in the skipped list, unchanged and in order.
 - No field receives a value that its test rejects.
 - No record is empty, its fields are in order, and only a repeatable one has several values.

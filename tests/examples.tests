@@ -142,6 +142,13 @@ test "a record's values are found by their field's name" {
   expect ann.get_all("phone") == ["+1", "+2"] and bo.get_all("phone").is_empty()
 }
 
+test "fields may share a name" {
+  fields = [Field.new("line", is_word), Field.new("line", is_number)]
+  reading = regroup.read("Elm 12 Elm 12".words().list(), fields)
+  expect reading.records.size == 2 and reading.damage.is_empty()
+  expect reading.records[1].get_all("line") == ["Elm", "12"]
+}
+
 type Measure = year | rainfall
 
 fn is_year(number: Int) -> Bool { 1900 <= number <= 2100 }
