@@ -1,6 +1,6 @@
 // Compares the search with a model that tries every reading.
 import regroup
-import ./model { Column, Letter, Puzzle }
+import ./model { Column, Letter, Numbers, Puzzle }
 
 // The number of readings grows exponentially.
 type SmallPuzzle = Puzzle where it.columns.size <= 4 and it.letters.size <= 5
@@ -11,7 +11,9 @@ fn expect_cheapest(puzzle: Puzzle) {
   expect reading.penalty == puzzle.penalty_of(reading.places)
 }
 
-test "the reading is the first of the cheapest" (puzzle: SmallPuzzle) { expect_cheapest(puzzle) }
+test "the reading is the first of the cheapest" (puzzle: SmallPuzzle) {
+  expect_cheapest(puzzle.with_numbers(each(Numbers.all)))
+}
 
 test "so it is for every kind of two fields, and every list of three values" {
   first = Column {

@@ -120,6 +120,26 @@ test "costs decide between a short record and a skipped value" {
   expect records("Ann Bo Oslo", homes(), Costs { missing: 4 }) == "name=Ann city=Oslo"
 }
 
+test "the highest costs add up exactly, and a difference of one decides" {
+  fields = [Field.new("name", is_word), Field.new("age", is_number)]
+  values = "Ann Bo 41 -- --".words().list()
+  kept = regroup.read(values, fields, Costs { missing: 65_534, stray: 65_535, duplicate: 65_535 })
+  expect kept.places == [:starts(0), :starts(0), :joins(1), :skipped, :skipped]
+  expect kept.penalty == Penalty { damage: 196_604 }
+
+  lost = regroup.read(values, fields, Costs { missing: 65_535, stray: 65_534, duplicate: 65_535 })
+  expect lost.places == [:starts(0), :skipped, :joins(1), :skipped, :skipped]
+  expect lost.penalty == Penalty { damage: 196_603 }
+}
+
+fn worst_doubt(_text: Str) -> Doubt? { 65_535 }
+
+test "the highest doubts add up exactly, and never outweigh the least damage" {
+  cheap = Costs { missing: 1, stray: 1, duplicate: 1 }
+  reading = regroup.read(List<Str>.filled(70_000, "x"), [Field.graded("a", worst_doubt)], cheap)
+  expect reading.skipped.is_empty() and reading.penalty == Penalty { doubt: 4_587_450_000 }
+}
+
 test "in a tie, a value stays in its record and takes the earliest field" {
   fields = [Field.new("a", is_anything).optional(), Field.new("b", is_anything).optional()]
   expect records("1 2 3", fields) == "a=1 b=2; a=3"

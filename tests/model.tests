@@ -1,21 +1,45 @@
 // A slow model that tries every reading of a small puzzle. It's written from the spec's words, and
 // calls none of the package's code.
-import regroup { Costs, Doubt, Field, Penalty, Place }
+import arrays
+import regroup { Cost, Costs, Doubt, Field, Penalty, Place }
 
-// With so few values, doubts and costs, duplicates and ties are common.
+// With so few values, duplicates are common.
 pub type Letter = a | b | c
-pub type SmallDoubt = u16 where it <= 3
-pub type SmallCost = u16 where 1 <= it <= 4
 
 // A field whose test is a table, with a doubt or a rejection for each letter.
-pub data Column { doubts: [SmallDoubt?; 3], is_optional: Bool, is_repeatable: Bool }
+pub data Column { doubts: [Doubt?; 3], is_optional: Bool, is_repeatable: Bool }
 
 pub data Puzzle {
   columns: List<Column>,
   letters: List<Letter>,
-  missing: SmallCost,
-  stray: SmallCost,
-  duplicate: SmallCost,
+  missing: Cost,
+  stray: Cost,
+  duplicate: Cost,
+}
+
+// Ties are rare among numbers of any size, so a puzzle is also tried with four that are close.
+pub type Numbers = as_drawn | smallest | largest
+
+pub fn Puzzle.with_numbers(self, numbers: Numbers) -> Puzzle {
+  Puzzle {
+    columns: @columns.map(column => Column {
+      ..column,
+      doubts: arrays.map(column.doubts, doubt => numbers.nearby(try doubt, lowest: 0)),
+    }),
+    letters: @letters,
+    missing: numbers.nearby(@missing, lowest: 1),
+    stray: numbers.nearby(@stray, lowest: 1),
+    duplicate: numbers.nearby(@duplicate, lowest: 1),
+  }
+}
+
+fn Numbers.nearby(self, number: u16, lowest: u16) -> u16 {
+  offset = (number - lowest) % 4
+  match self {
+    :as_drawn => number
+    :smallest => lowest + offset
+    :largest => 65_535 - offset
+  }
 }
 
 // Each field's name is its index.

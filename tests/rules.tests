@@ -1,7 +1,7 @@
 // Checks what a caller gets back against the rules in NOTES.md, without looking at its places.
 import random
 import regroup { Damage, Gap, Penalty, Reading }
-import ./model { Column, Letter, Puzzle }
+import ./model { Column, Letter, Numbers, Puzzle }
 
 fn expect_every_value_once(puzzle: Puzzle, reading: Reading<Int, Letter>) {
   cells = reading.records.flat_map(record => record.cells)
@@ -62,11 +62,14 @@ fn expect_rules(puzzle: Puzzle) {
   }
 }
 
-test "a reading keeps the rules" (puzzle: Puzzle) { expect_rules(puzzle) }
+test "a reading keeps the rules" (puzzle: Puzzle) {
+  expect_rules(puzzle.with_numbers(each(Numbers.all)))
+}
 
 test "so does the reading of a long list" (puzzle: Puzzle, seed: u64) {
   var rng = random.new(seed)
-  expect_rules(Puzzle { ..puzzle, letters: List.filled_by(200, _ => Letter.all[rng.below(3)]) })
+  letters = List.filled_by(200, _ => Letter.all[rng.below(3)])
+  expect_rules(Puzzle { ..puzzle.with_numbers(each(Numbers.all)), letters })
 }
 
 // Makes a record as the columns describe it.
@@ -86,7 +89,7 @@ fn clean_record(columns: [Column], edit rng: random.Rng) -> List<Letter> {
 test "an undamaged table is never called damaged" (puzzle: Puzzle, seed: u64) {
   var rng = random.new(seed)
   columns = puzzle.columns.filter(column => column.doubts.any(doubt => doubt is not none))
-  var table = Puzzle { ..puzzle, columns, letters: [] }
+  var table = Puzzle { ..puzzle, columns, letters: [] }.with_numbers(each(Numbers.all))
   for _ in 0..20 { table.letters += clean_record(columns, edit rng) }
 
   reading = regroup.read(table.letters, table.fields(), table.costs())
