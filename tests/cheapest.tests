@@ -1,5 +1,6 @@
 // Compares the search with a model that tries every reading.
-import regroup
+import random
+import regroup { Doubt }
 import ./model { Column, Letter, Numbers, Puzzle }
 
 // The number of readings grows exponentially.
@@ -8,6 +9,7 @@ type SmallPuzzle = Puzzle where it.columns.size <= 4 and it.letters.size <= 5
 fn expect_cheapest(puzzle: Puzzle) {
   reading = regroup.read(puzzle.letters, puzzle.fields(), puzzle.costs())
   expect reading.places == puzzle.cheapest()
+  expect reading.places == puzzle.cheapest_by_pruning()
   expect reading.penalty == puzzle.penalty_of(reading.places)
 }
 
@@ -30,4 +32,30 @@ test "so it is for every kind of two fields, and every list of three values" {
 
   letters: List<Letter> = [each(Letter.all), each(Letter.all), each(Letter.all)]
   expect_cheapest(Puzzle { columns: [first, second], letters, missing: 2, stray: 3, duplicate: 1 })
+}
+
+fn random_doubt(edit rng: random.Rng) -> Doubt? {
+  if rng.below(3) == 0 { none } else { Doubt(rng.below(65_536)) }
+}
+
+fn random_column(edit rng: random.Rng) -> Column {
+  Column {
+    doubts: [random_doubt(edit rng), random_doubt(edit rng), random_doubt(edit rng)],
+    is_optional: rng.below(2) == 0,
+    is_repeatable: rng.below(4) == 0,
+  }
+}
+
+test "so it is for a long list, and for many fields" (puzzle: SmallPuzzle, seed: u64) {
+  var rng = random.new(seed)
+  (column_count, letter_count) = each((3, 40), (6, 16), (12, 8))
+  large = Puzzle {
+    ..puzzle,
+    columns: List.filled_by(column_count, _ => random_column(edit rng)),
+    letters: List.filled_by(letter_count, _ => Letter.all[rng.below(3)]),
+  }.with_numbers(each(Numbers.all))
+
+  reading = regroup.read(large.letters, large.fields(), large.costs())
+  expect reading.places == large.cheapest_by_pruning()
+  expect reading.penalty == large.penalty_of(reading.places)
 }

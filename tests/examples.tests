@@ -145,6 +145,13 @@ test "in a tie, a value stays in its record and takes the earliest field" {
   expect records("1 2 3", fields) == "a=1 b=2; a=3"
 }
 
+test "so it does in a record of a thousand fields" {
+  fields = List.filled_by(1000, name => Field.new(name, is_anything).optional())
+  reading = regroup.read(List<Str>.filled(1500, "x"), fields)
+  expect reading.records.map(record => record.cells.map(cell => cell.field))
+    == [List.filled_by(1000, name => name), List.filled_by(500, name => name)]
+}
+
 test "no values make no records" {
   expect regroup.read(List<Str>(), people())
     == Reading<Str, Str> { records: [], skipped: [], damage: [], places: [], penalty: Penalty {} }

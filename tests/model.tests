@@ -88,27 +88,51 @@ pub fn Puzzle.penalty_of(self, places: [Place]) -> Penalty? {
   Penalty { damage, doubt }
 }
 
-// Every reading that breaks no rule, in the order in which ties are settled.
-pub fn Puzzle.readings(self) -> List<List<Place>> {
+// The first reading with the least damage, and among those the least doubt.
+pub fn Puzzle.cheapest(self) -> List<Place> {
+  var readings: List<List<Place>> = [[]]
+  for _ in @letters { readings = @extended(readings) }
+  @first_of_cheapest(readings)
+}
+
+// The same for a puzzle that has too many readings to list. Readings that last filled the same
+// field can go on in the same ways, so only the best of them is kept.
+pub fn Puzzle.cheapest_by_pruning(self) -> List<Place> {
+  var readings: List<List<Place>> = [[]]
+  for _ in @letters {
+    readings = @extended(readings)
+    best =
+      readings.group_by(places => last_field(places)).map((_, alike) => @first_of_cheapest(alike))
+    readings.retain(places => best.has(places))
+  }
+
+  @first_of_cheapest(readings)
+}
+
+// Every way to read one more letter that breaks no rule, in the order in which ties are settled.
+fn Puzzle.extended(self, readings: [List<Place>]) -> List<List<Place>> {
   options = List.filled_by(@columns.size, field => Place.joins(field))
     + List.filled_by(@columns.size, field => Place.starts(field))
     + [Place.skipped]
 
-  var readings: List<List<Place>> = [[]]
-  for _ in @letters {
-    readings = readings.flat_map(places => options.map(place => places + [place]))
-    readings.retain(places => @penalty_of(places) is not none)
-  }
-
   readings
+    .flat_map(places => options.map(place => places + [place]))
+    .filter(places => @penalty_of(places) is not none)
 }
 
-// The first reading with the least damage, and among those the least doubt.
-pub fn Puzzle.cheapest(self) -> List<Place> {
-  best = @readings().min_by(places => {
+fn Puzzle.first_of_cheapest(self, readings: [List<Place>]) -> List<Place> {
+  best = readings.min_by(places => {
     penalty = @penalty_of(places) else panic("a reading breaks no rule")
     (penalty.damage, penalty.doubt)
   })
 
   best else panic("skipping every value is always allowed")
+}
+
+fn last_field(places: [Place]) -> Int? {
+  for place in reverse places {
+    if place is :starts(field) | :joins(field) { return field }
+  }
+
+  none
 }
