@@ -20,6 +20,17 @@ fn find_damage<Name: Copy, Value: Equal>(
   places: [Place],
 ) -> List<Damage<Name>> {
   proved require is_allowed(values, fields, places)
+  claim every fault: Fault {
+    faults_of(values, fields, places).has(fault) == is_fault(values, fields, places, fault)
+  } by {
+    every_fault_is_found(values, fields, places, places.size + 1, fault)
+  }
+
+  claim are_in_order(faults_of(values, fields, places)) by {
+    faults_are_found_in_order(values, fields, places, places.size + 1)
+  }
+
+  claim are_reports_of(fields, faults_of(values, fields, places), result)
   claim every costs: Costs {
     cost_of_damage(result, costs) == score_of(values, fields, costs, places).damage
   }
@@ -27,6 +38,8 @@ fn find_damage<Name: Copy, Value: Equal>(
   var damage = List<Damage<Name>>(), started: Size = 0, passed: Size = 0
   for position, place in places {
     invariant passed == passed_before(places, position) and (started > 0) == (passed > 0)
+    invariant started == started_before(places, position) and passed <= fields.size
+    invariant are_reports_of(fields, faults_before(values, fields, places, position), damage)
     invariant every costs: Costs {
       cost_of_damage(damage, costs) == score_before(values, fields, costs, places, position).damage
     }
@@ -38,17 +51,17 @@ fn find_damage<Name: Copy, Value: Equal>(
       }
       :joins(field) => {
         if field > passed {
-          add_gaps(edit damage, fields[passed..field], started - 1, position)
+          add_gaps(edit damage, fields, passed, field, started - 1, position)
         }
 
         passed = field + 1
       }
       :starts(field) => {
         if started > 0 {
-          add_gaps(edit damage, fields[passed..], started - 1, position)
+          add_gaps(edit damage, fields, passed, fields.size, started - 1, position)
         }
 
-        add_gaps(edit damage, fields[..field], started, position)
+        add_gaps(edit damage, fields, 0, field, started, position)
         started += 1
         passed = field + 1
       }
@@ -56,28 +69,37 @@ fn find_damage<Name: Copy, Value: Equal>(
   }
 
   if started > 0 {
-    add_gaps(edit damage, fields[passed..], started - 1, places.size)
+    add_gaps(edit damage, fields, passed, fields.size, started - 1, places.size)
   }
 
   damage
 }
 
-// Reports the required fields among some that a record left empty.
+// Reports the required fields in first..end, which a record left empty.
 fn add_gaps<Name: Copy, Value>(
   edit damage: List<Damage<Name>>,
-  empty: [Field<Name, Value>],
+  fields: [Field<Name, Value>],
+  first: Size,
+  end: Size,
   record: Size,
   position: Size,
 ) {
-  from empty
+  from fields
+
+  proved require first <= end <= fields.size
+  claim every found: List<Fault> {
+    if are_reports_of(fields, found, old damage) {
+      are_reports_of(fields, found + gaps_in(fields, first, end, record, position), damage)
+    }
+  }
 
   claim every costs: Costs {
     cost_of_damage(damage, costs)
-      == cost_of_damage(old damage, costs)
-        + costs.missing * empty.count(field => not field.is_optional)
+      == cost_of_damage(old damage, costs) + gap_cost(fields, costs, first, end)
   }
 
-  for field in empty {
+  for index in first..end {
+    field = fields[index]
     if not field.is_optional {
       damage.push(Damage { position, kind: :missing(Gap { record, field: field.name }) })
     }

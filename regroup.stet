@@ -3,7 +3,8 @@
 
 pub module
 
-part damage, field, penalty, reading, rules, search, proofs/choices, proofs/least
+part damage, faults, field, penalty, reading, rules, search
+part proofs/choices, proofs/least, proofs/reports
 
 // Returns the reading of the whole list that has the lowest penalty. There always is one, since any
 // value can be skipped. Each field's test is called once on each value.
@@ -18,6 +19,15 @@ pub fn read<Name: Copy, Value: Copy + Equal>(
   claim are_skipped_by(values, result.places, result.skipped)
   claim result.penalty.score() == score_of(values, fields, costs, result.places)
   claim cost_of_damage(result.damage, costs) == result.penalty.damage
+
+  // Each of the reading's faults is reported once, in order, and nothing else is.
+  claim every fault: Fault {
+    faults_of(values, fields, result.places).has(fault)
+      == is_fault(values, fields, result.places, fault)
+  }
+
+  claim are_in_order(faults_of(values, fields, result.places))
+  claim are_reports_of(fields, faults_of(values, fields, result.places), result.damage)
 
   // No reading is cheaper.
   claim every other: List<Place> {

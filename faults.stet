@@ -1,0 +1,106 @@
+// What a caller has to be told, in the terms that the claims use. None of this is compiled.
+
+part of regroup
+
+// One field of one record. Both are indexes, since fields may share a name.
+pub spec data Slot { record: Int, field: Int }
+
+// Like a Damage, but it says which field is meant.
+pub spec data Fault { position: Int, kind: FaultKind }
+
+pub spec type FaultKind = missing(Slot) | stray | duplicate
+
+// Whether a reading really has this fault, at this position.
+pub spec fn is_fault<Name, Value: Equal>(
+  values: [Value],
+  fields: [Field<Name, Value>],
+  places: [Place],
+  fault: Fault,
+) -> Bool {
+  position = fault.position
+  is_skipped = places.get(position) is some(:skipped)
+  match fault.kind {
+    :missing(gap) => 0 <= gap.record < started_before(places, places.size)
+      and is_required(fields, gap.field)
+      and 0 <= position <= places.size
+      and not is_skipped
+      and is_passed_at(places, gap, position)
+    :stray => is_skipped and not is_copy_at(values, position)
+    :duplicate => is_skipped and is_copy_at(values, position)
+  }
+}
+
+// Whether the faults are in order of position, then of record, then of field, with none twice.
+pub spec fn are_in_order(faults: [Fault]) -> Bool {
+  every later in 0..faults.size {
+    every earlier in 0..later { faults[earlier].is_before(faults[later]) }
+  }
+}
+
+// Whether there's one report for each fault, in the same order, and it says the same.
+pub spec fn are_reports_of<Name, Value>(
+  fields: [Field<Name, Value>],
+  faults: [Fault],
+  damage: [Damage<Name>],
+) -> Bool {
+  damage.size == faults.size
+    and every index in 0..faults.size { is_report_of(fields, faults[index], damage[index]) }
+}
+
+spec fn is_report_of<Name, Value>(
+  fields: [Field<Name, Value>],
+  fault: Fault,
+  report: Damage<Name>,
+) -> Bool {
+  report.position == fault.position and match report.kind {
+    :missing(gap) => fault.kind is :missing(slot)
+      and gap.record == slot.record
+      and 0 <= slot.field < fields.size
+      and identical(gap.field, fields[slot.field].name)
+    :stray => fault.kind is :stray
+    :duplicate => fault.kind is :duplicate
+  }
+}
+
+spec fn is_copy_at<Value: Equal>(values: [Value], position: Int) -> Bool {
+  0 < position < values.size and values[position - 1] == values[position]
+}
+
+spec fn is_required<Name, Value>(fields: [Field<Name, Value>], field: Int) -> Bool {
+  0 <= field < fields.size and not fields[field].is_optional
+}
+
+// Whether the values before a position all went to earlier slots, and the rest to later ones.
+spec fn is_passed_at(places: [Place], gap: Slot, position: Int) -> Bool {
+  every other in 0..places.size {
+    if slot_of(places, other) is some(slot) {
+      if other < position { slot.is_before(gap) } else { gap.is_before(slot) }
+    }
+  }
+}
+
+// Where a value went, unless it was skipped.
+spec fn slot_of(places: [Place], position: Int) -> Slot? {
+  :starts(field) | :joins(field) = try places.get(position) else return none
+  Slot { record: started_before(places, position + 1) - 1, field }
+}
+
+// The number of records that start before a position.
+spec fn started_before(places: [Place], position: Int) -> Int {
+  claim 0 <= result <= max(position, 0)
+
+  if not (0 < position <= places.size) { return 0 }
+  started_before(places, position - 1) + if places[position - 1] is :starts(_) { 1 } else { 0 }
+}
+
+spec fn Slot.is_before(self, other: Slot) -> Bool {
+  @record < other.record or (@record == other.record and @field < other.field)
+}
+
+spec fn Fault.is_before(self, other: Fault) -> Bool {
+  @position < other.position
+    or (@position == other.position
+      and @kind is :missing(gap)
+      and other.kind is :missing(later)
+      and gap.is_before(later))
+}

@@ -1,0 +1,207 @@
+// The faults that `find_damage` comes across, and why those are all that a reading has.
+
+part of regroup
+
+spec fn faults_of<Name, Value: Equal>(
+  values: [Value],
+  fields: [Field<Name, Value>],
+  places: [Place],
+) -> [Fault] {
+  faults_before(values, fields, places, places.size + 1)
+}
+
+spec fn faults_before<Name, Value: Equal>(
+  values: [Value],
+  fields: [Field<Name, Value>],
+  places: [Place],
+  position: Int,
+) -> [Fault] {
+  if position <= 0 { return [] }
+  faults_before(values, fields, places, position - 1)
+    + faults_at(values, fields, places, position - 1)
+}
+
+spec fn faults_at<Name, Value: Equal>(
+  values: [Value],
+  fields: [Field<Name, Value>],
+  places: [Place],
+  position: Int,
+) -> [Fault] {
+  started = started_before(places, position)
+  passed = passed_before(places, position)
+  ending = if started > 0 {
+    gaps_in(fields, passed, fields.size, started - 1, position)
+  } else {
+    []
+  }
+
+  place = places.get(position) else return ending
+  match place {
+    :skipped => [
+      Fault { position, kind: if is_copy_at(values, position) { :duplicate } else { :stray } },
+    ]
+    :joins(field) => gaps_in(fields, passed, field, started - 1, position)
+    :starts(field) => ending + gaps_in(fields, 0, field, started, position)
+  }
+}
+
+// The faults of leaving a record's fields in first..end empty.
+spec fn gaps_in<Name, Value>(
+  fields: [Field<Name, Value>],
+  first: Int,
+  end: Int,
+  record: Int,
+  position: Int,
+) -> [Fault] {
+  claim every fault: Fault {
+    result.has(fault)
+      == (fault.position == position
+        and fault.kind is :missing(gap)
+        and gap.record == record
+        and first <= gap.field < end
+        and is_required(fields, gap.field))
+  }
+
+  claim are_in_order(result)
+  decreases max(end - first, 0)
+
+  if end <= first { return [] }
+  field = end - 1
+  earlier = gaps_in(fields, first, field, record, position)
+  if is_required(fields, field) {
+    earlier + [Fault { position, kind: :missing(Slot { record, field }) }]
+  } else {
+    earlier
+  }
+}
+
+// The last slot that was filled before a position. It's in record -1 if there's none.
+spec fn last_slot(places: [Place], position: Int) -> Slot {
+  Slot { record: started_before(places, position) - 1, field: passed_before(places, position) - 1 }
+}
+
+// What `is_allowed` says of the order of the places.
+spec fn goes_forward(places: [Place], field_count: Int) -> Bool {
+  every position in 0..places.size {
+    match places[position] {
+      :skipped => true
+      :starts(field) => field < field_count
+      :joins(field) => 0 < passed_before(places, position) <= field + 1 <= field_count
+    }
+  }
+}
+
+proof fn is_open(places: [Place], field_count: Int, position: Int) {
+  require goes_forward(places, field_count), 0 <= position <= places.size, field_count >= 0
+  claim (started_before(places, position) > 0) == (passed_before(places, position) > 0)
+  claim passed_before(places, position) <= field_count
+  decreases position
+
+  if position > 0 { is_open(places, field_count, position - 1) }
+}
+
+proof fn slots_never_go_back(places: [Place], field_count: Int, earlier: Int, later: Int) {
+  require goes_forward(places, field_count), 0 <= earlier <= later <= places.size
+  claim not last_slot(places, later).is_before(last_slot(places, earlier))
+  decreases later
+
+  if earlier < later { slots_never_go_back(places, field_count, earlier, later - 1) }
+}
+
+proof fn last_slot_was_filled(places: [Place], gap: Slot, position: Int, count: Int) {
+  require is_passed_at(places, gap, position),
+    gap.record >= 0,
+    0 <= count <= position <= places.size
+  claim last_slot(places, count).is_before(gap)
+  decreases count
+
+  if count > 0 {
+    last_slot_was_filled(places, gap, position, count - 1)
+    prove if slot_of(places, count - 1) is some(slot) { slot == last_slot(places, count) }
+  }
+}
+
+// A gap is passed where it lies between the last slot and the next.
+proof fn neighbors_decide(places: [Place], field_count: Int, gap: Slot, position: Int) {
+  require goes_forward(places, field_count), gap.record >= 0, 0 <= position <= places.size
+  require places.get(position) is not some(:skipped)
+  claim is_passed_at(places, gap, position)
+    == (last_slot(places, position).is_before(gap)
+      and (position == places.size or gap.is_before(last_slot(places, position + 1))))
+
+  if is_passed_at(places, gap, position) {
+    last_slot_was_filled(places, gap, position, position)
+    prove position == places.size or slot_of(places, position) == last_slot(places, position + 1)
+  }
+
+  prove every other in 0..position {
+    not last_slot(places, position).is_before(last_slot(places, other + 1))
+  } by {
+    slots_never_go_back(places, field_count, other + 1, position)
+  }
+
+  prove every other in position..places.size {
+    not last_slot(places, other + 1).is_before(last_slot(places, position + 1))
+  } by {
+    slots_never_go_back(places, field_count, position + 1, other + 1)
+  }
+}
+
+proof fn found_at_its_position<Name, Value: Equal>(
+  values: [Value],
+  fields: [Field<Name, Value>],
+  places: [Place],
+  position: Int,
+  fault: Fault,
+) {
+  require goes_forward(places, fields.size), 0 <= position <= places.size
+  claim faults_at(values, fields, places, position).has(fault)
+    == (fault.position == position and is_fault(values, fields, places, fault))
+
+  is_open(places, fields.size, position)
+  if position < places.size {
+    slots_never_go_back(places, fields.size, position + 1, places.size)
+  }
+
+  if fault.kind is :missing(gap)
+      and gap.record >= 0
+      and places.get(position) is not some(:skipped) {
+    neighbors_decide(places, fields.size, gap, position)
+  }
+}
+
+proof fn every_fault_is_found<Name, Value: Equal>(
+  values: [Value],
+  fields: [Field<Name, Value>],
+  places: [Place],
+  end: Int,
+  fault: Fault,
+) {
+  require goes_forward(places, fields.size), 0 <= end <= places.size + 1
+  claim faults_before(values, fields, places, end).has(fault)
+    == (fault.position < end and is_fault(values, fields, places, fault))
+  decreases end
+
+  if end > 0 {
+    every_fault_is_found(values, fields, places, end - 1, fault)
+    found_at_its_position(values, fields, places, end - 1, fault)
+  }
+}
+
+proof fn faults_are_found_in_order<Name, Value: Equal>(
+  values: [Value],
+  fields: [Field<Name, Value>],
+  places: [Place],
+  end: Int,
+) {
+  require end >= 0
+  claim are_in_order(faults_before(values, fields, places, end))
+  claim every fault in faults_before(values, fields, places, end) { fault.position < end }
+  decreases end
+
+  if end > 0 {
+    faults_are_found_in_order(values, fields, places, end - 1)
+    prove are_in_order(faults_at(values, fields, places, end - 1))
+    prove every fault in faults_at(values, fields, places, end - 1) { fault.position == end - 1 }
+  }
+}
