@@ -47,6 +47,68 @@ pub spec fn are_reports_of<Name, Value>(
     and every index in 0..faults.size { is_report_of(fields, faults[index], damage[index]) }
 }
 
+// Whether the values that are reported as skipped are just those in the skipped list.
+pub spec fn skips_match_reports<Name, Value>(
+  skipped: [Skipped<Value>],
+  damage: [Damage<Name>],
+) -> Bool {
+  every position: Size {
+    skipped.any(each => each.position == position)
+      == damage.any(report => report.position == position and report.kind is not :missing(_))
+  }
+}
+
+// Whether each required field that a record lacks is reported, under that record's index.
+pub spec fn gaps_are_reported<Name, Value>(
+  fields: [Field<Name, Value>],
+  places: [Place],
+  records: [Record<Name, Value>],
+  damage: [Damage<Name>],
+) -> Bool {
+  every index, record in records {
+    every field in 0..fields.size {
+      if lacks(fields, places, record, field) {
+        is_reported_missing(damage, index, fields[field].name)
+      }
+    }
+  }
+}
+
+// Whether each report of a missing value names a record, and a required field that it lacks.
+pub spec fn reported_gaps_are_real<Name, Value>(
+  fields: [Field<Name, Value>],
+  places: [Place],
+  records: [Record<Name, Value>],
+  damage: [Damage<Name>],
+) -> Bool {
+  every report in damage {
+    if report.kind is :missing(gap) {
+      gap.record < records.size and any field in 0..fields.size {
+        identical(fields[field].name, gap.field)
+          and lacks(fields, places, records[gap.record], field)
+      }
+    }
+  }
+}
+
+// Whether a field is required, and none of the record's values went there.
+spec fn lacks<Name, Value>(
+  fields: [Field<Name, Value>],
+  places: [Place],
+  record: Record<Name, Value>,
+  field: Int,
+) -> Bool {
+  is_required(fields, field) and every cell in record.cells {
+    if places.get(cell.position) is some(:starts(filled) | :joins(filled)) { filled != field }
+  }
+}
+
+spec fn is_reported_missing<Name>(damage: [Damage<Name>], record: Int, name: Name) -> Bool {
+  any report in damage {
+    report.kind is :missing(gap) and gap.record == record and identical(gap.field, name)
+  }
+}
+
 spec fn is_report_of<Name, Value>(
   fields: [Field<Name, Value>],
   fault: Fault,

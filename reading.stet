@@ -37,6 +37,7 @@ fn gather_records<Name: Copy, Value: Copy>(
 ) -> List<Record<Name, Value>> {
   proved require is_allowed(values, fields, places)
   claim are_records_of(values, fields, places, result)
+  claim are_numbered(places, places.size, result)
   claim result.sum(record => record.cells.size) == places.count(place => place is not :skipped)
   claim every record in result {
     every cell in record.cells { is_accepted(fields, cell) }
@@ -46,6 +47,8 @@ fn gather_records<Name: Copy, Value: Copy>(
   for position, place in places {
     invariant cell_positions(records) == placed_positions(places, position)
     invariant every record in records { is_record_of(values, fields, places, record) }
+    invariant are_numbered(places, position, records)
+    invariant (records.size > 0) == (passed_before(places, position) > 0)
     invariant records.sum(record => record.cells.size)
       == places[..position].count(each => each is not :skipped)
     invariant every record in records {

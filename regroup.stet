@@ -29,6 +29,11 @@ pub fn read<Name: Copy, Value: Copy + Equal>(
   claim are_in_order(faults_of(values, fields, result.places))
   claim are_reports_of(fields, faults_of(values, fields, result.places), result.damage)
 
+  // A caller who checks what's reported overlooks nothing, and is sent to no sound record.
+  claim skips_match_reports(result.skipped, result.damage)
+  claim gaps_are_reported(fields, result.places, result.records, result.damage)
+  claim reported_gaps_are_real(fields, result.places, result.records, result.damage)
+
   // No reading is cheaper.
   claim every other: List<Place> {
     if is_allowed(values, fields, other) {
@@ -52,11 +57,10 @@ pub fn read<Name: Copy, Value: Copy + Equal>(
   }
 
   Assignment { places, penalty } = cheapest_assignment(values, fields, costs)
-  Reading {
-    records: gather_records(values, fields, places),
-    skipped: gather_skipped(values, places),
-    damage: find_damage(values, fields, places),
-    places,
-    penalty,
-  }
+  records = gather_records(values, fields, places)
+  skipped = gather_skipped(values, places)
+  damage = find_damage(values, fields, places)
+  proof reports_match_skipped(values, fields, places, skipped, damage)
+  proof reports_match_records(values, fields, places, records, damage)
+  Reading { records, skipped, damage, places, penalty }
 }

@@ -205,3 +205,125 @@ proof fn faults_are_found_in_order<Name, Value: Equal>(
     prove every fault in faults_at(values, fields, places, end - 1) { fault.position == end - 1 }
   }
 }
+
+// Whether the records of the values before `end` have the indexes that their slots give.
+spec fn are_numbered<Name, Value>(
+  places: [Place],
+  end: Int,
+  records: [Record<Name, Value>],
+) -> Bool {
+  records.size == started_before(places, end)
+    and every index, record in records {
+      every cell in record.cells {
+        slot_of(places, cell.position) is some(slot) and slot.record == index
+      }
+    }
+    and every position in 0..end {
+      if slot_of(places, position) is some(slot) {
+        0 <= slot.record < records.size
+          and any cell in records[slot.record].cells { cell.position == position }
+      }
+    }
+}
+
+// The first position whose value went to a slot after the gap, or else the end of the list.
+spec fn position_of(places: [Place], gap: Slot, first: Int) -> Int {
+  require 0 <= first <= places.size
+  claim first <= result <= places.size
+  claim result == places.size or (slot_of(places, result) is some(slot) and gap.is_before(slot))
+  claim every other in first..result {
+    if slot_of(places, other) is some(slot) { not gap.is_before(slot) }
+  }
+
+  decreases places.size - first
+
+  if first == places.size or (slot_of(places, first) is some(slot) and gap.is_before(slot)) {
+    return first
+  }
+
+  position_of(places, gap, first + 1)
+}
+
+proof fn empty_slot_is_passed(places: [Place], field_count: Int, gap: Slot) {
+  require goes_forward(places, field_count)
+  require every position in 0..places.size { slot_of(places, position) != gap }
+  claim is_passed_at(places, gap, position_of(places, gap, 0))
+
+  position = position_of(places, gap, 0)
+  prove every other in position..places.size {
+    not last_slot(places, other + 1).is_before(last_slot(places, position + 1))
+  } by {
+    slots_never_go_back(places, field_count, position + 1, other + 1)
+  }
+}
+
+proof fn reports_match_skipped<Name, Value: Equal>(
+  values: [Value],
+  fields: [Field<Name, Value>],
+  places: [Place],
+  skipped: [Skipped<Value>],
+  damage: [Damage<Name>],
+) {
+  require goes_forward(places, fields.size), are_skipped_by(values, places, skipped)
+  require are_reports_of(fields, faults_of(values, fields, places), damage)
+  claim skips_match_reports(skipped, damage)
+
+  faults = faults_of(values, fields, places)
+  prove every position: Size {
+    skipped.any(each => each.position == position) == (places.get(position) is some(:skipped))
+  } by {
+    prove skipped_positions(places, places.size).has(position)
+      == (places.get(position) is some(:skipped))
+  }
+
+  prove every index in 0..faults.size { is_fault(values, fields, places, faults[index]) } by {
+    every_fault_is_found(values, fields, places, places.size + 1, faults[index])
+  }
+
+  prove every position: Size {
+    if places.get(position) is some(:skipped) {
+      damage.any(report => report.position == position and report.kind is not :missing(_))
+    }
+  } by {
+    every_fault_is_found(values, fields, places, places.size + 1, Fault {
+      position,
+      kind: if is_copy_at(values, position) { :duplicate } else { :stray },
+    })
+  }
+}
+
+proof fn reports_match_records<Name, Value: Equal>(
+  values: [Value],
+  fields: [Field<Name, Value>],
+  places: [Place],
+  records: [Record<Name, Value>],
+  damage: [Damage<Name>],
+) {
+  require goes_forward(places, fields.size), are_numbered(places, places.size, records)
+  require are_reports_of(fields, faults_of(values, fields, places), damage)
+  claim gaps_are_reported(fields, places, records, damage)
+  claim reported_gaps_are_real(fields, places, records, damage)
+
+  faults = faults_of(values, fields, places)
+  prove every record in 0..records.size {
+    every field in 0..fields.size {
+      if lacks(fields, places, records[record], field) {
+        is_reported_missing(damage, record, fields[field].name)
+      }
+    }
+  } by {
+    gap = Slot { record, field }
+    empty_slot_is_passed(places, fields.size, gap)
+    fault = Fault { position: position_of(places, gap, 0), kind: :missing(gap) }
+    every_fault_is_found(values, fields, places, places.size + 1, fault)
+    prove faults.has(fault)
+  }
+
+  prove every index in 0..faults.size {
+    if faults[index].kind is :missing(gap) {
+      0 <= gap.record < records.size and lacks(fields, places, records[gap.record], gap.field)
+    }
+  } by {
+    every_fault_is_found(values, fields, places, places.size + 1, faults[index])
+  }
+}
