@@ -21,12 +21,17 @@ pub data Skipped<Value> { position: Size, value: Value }
 
 // Returns a field's first value, or none if the field is empty. Even a required field can be.
 pub fn Record.get<Name: Equal, Value>(self, field: Name) -> read Value? {
+  claim (result is none) == every cell in @cells { cell.field != field }
+  claim identical(result, values_named(self, field).first())
+
   cell = try @cells.first_where(cell => cell.field == field)
   cell.value
 }
 
 // Returns all of a field's values, in order.
 pub fn Record.get_all<Name: Equal, Value: Copy>(self, field: Name) -> List<Value> {
+  claim identical(result, values_named(self, field))
+
   @cells.filter_map(cell => if cell.field == field { cell.value } else { none })
 }
 

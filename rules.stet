@@ -71,6 +71,11 @@ pub spec fn is_accepted<Name, Value>(
   }
 }
 
+// A record's values under one name, in order.
+pub spec fn values_named<Name: Equal, Value>(record: Record<Name, Value>, name: Name) -> [Value] {
+  record.cells.filter(cell => cell.field == name).map(cell => cell.value)
+}
+
 pub spec fn cost_of_damage<Name>(damage: [Damage<Name>], costs: Costs) -> Int {
   claim result >= damage.size
 
