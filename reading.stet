@@ -43,6 +43,7 @@ fn gather_records<Name: Copy, Value: Copy>(
   proved require is_allowed(values, fields, places)
   claim are_records_of(values, fields, places, result)
   claim are_numbered(places, places.size, result)
+  claim every record in result { is_in_field_order(fields, places, record) }
   claim result.sum(record => record.cells.size) == places.count(place => place is not :skipped)
   claim every record in result {
     every cell in record.cells { is_accepted(fields, cell) }
@@ -54,6 +55,14 @@ fn gather_records<Name: Copy, Value: Copy>(
     invariant every record in records { is_record_of(values, fields, places, record) }
     invariant are_numbered(places, position, records)
     invariant (records.size > 0) == (passed_before(places, position) > 0)
+    invariant every record in records { is_in_field_order(fields, places, record) }
+    invariant if records.last() is some(open) {
+      every cell in open.cells {
+        slot_of(places, cell.position) is some(slot)
+          and slot.field < passed_before(places, position)
+      }
+    }
+
     invariant records.sum(record => record.cells.size)
       == places[..position].count(each => each is not :skipped)
     invariant every record in records {

@@ -48,6 +48,9 @@ pub fn read<Name: Copy, Value: Copy + Equal>(
     }
   }
 
+  // A record's fields are in order, and only a repeatable one has several values.
+  claim every record in result.records { is_in_field_order(fields, result.places, record) }
+
   // No value is lost or made up.
   claim result.records.sum(record => record.cells.size) + result.skipped.size == values.size
 

@@ -61,6 +61,23 @@ pub spec fn are_skipped_by<Value>(
     }
 }
 
+// Whether each of a record's values is in a later field than those before it, or a repeatable one.
+pub spec fn is_in_field_order<Name, Value>(
+  fields: [Field<Name, Value>],
+  places: [Place],
+  record: Record<Name, Value>,
+) -> Bool {
+  every index, cell in record.cells {
+    slot_of(places, cell.position) is some(slot)
+      and 0 <= slot.field < fields.size
+      and every earlier in 0..index {
+        slot_of(places, record.cells[earlier].position) is some(before)
+          and (before.field < slot.field
+            or (before.field == slot.field and fields[slot.field].is_repeatable))
+      }
+  }
+}
+
 // Whether a field that has the cell's name accepts its value.
 pub spec fn is_accepted<Name, Value>(
   fields: [Field<Name, Value>],

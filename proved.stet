@@ -1,0 +1,77 @@
+// Laws about several calls, in the words that a caller uses. This file is only here for its proofs.
+import ./regroup { Costs, Damage, Field, Reading, Record }
+
+// What a caller says about one field.
+pub data Column { name: Int, accepts: fn(Int) -> Bool, is_optional: Bool, is_repeatable: Bool }
+
+// Describes one field, and reads a list with it between any others that have different names.
+pub fn read_with(
+  values: [Int],
+  before: [Field<Int, Int>],
+  column: Column,
+  after: [Field<Int, Int>],
+  costs: Costs,
+) -> Reading<Int, Int> {
+  require before.all(other => other.name != column.name)
+  require after.all(other => other.name != column.name)
+
+  // The getters only return values that the caller's own test accepted.
+  claim every record in result.records {
+    every value in record.get_all(column.name) { column.accepts(value) }
+      and if record.get(column.name) is some(value) { column.accepts(value) }
+  }
+
+  // Unless the field is repeatable, `get` leaves nothing out.
+  claim every record in result.records {
+    column.is_repeatable or record.get_all(column.name).size <= 1
+  }
+
+  // It's reported as missing from a record exactly when it's required and `get` finds nothing.
+  claim every index, record in result.records {
+    is_reported(result.damage, index, column.name)
+      == (not column.is_optional and record.get(column.name) is none)
+  }
+
+  var field = Field.new(column.name, column.accepts)
+  if column.is_optional { field = field.optional() }
+  if column.is_repeatable { field = field.repeatable() }
+  fields = before + [field] + after
+  reading = regroup.read(values, fields, costs)
+
+  prove every index in 0..fields.size {
+    (fields[index].name == column.name) == (index == before.size)
+  }
+
+  prove every record in reading.records {
+    every cell in record.cells {
+      reading.places.get(cell.position) is some(:starts(index) | :joins(index))
+        and (cell.field == column.name) == (index == before.size)
+    }
+  }
+
+  prove every record in reading.records {
+    if not column.is_repeatable { record.cells.count(cell => cell.field == column.name) <= 1 }
+  } by {
+    named_once(record, column.name, record.cells.size)
+  }
+
+  reading
+}
+
+proof fn named_once(record: Record<Int, Int>, name: Int, count: Int) {
+  require 0 <= count <= record.cells.size
+  require every index, cell in record.cells {
+    every earlier in 0..index { cell.field != name or record.cells[earlier].field != name }
+  }
+
+  claim record.cells[..count].count(cell => cell.field == name) <= 1
+  decreases count
+
+  if count > 0 { named_once(record, name, count - 1) }
+}
+
+spec fn is_reported(damage: [Damage<Int>], record: Int, name: Int) -> Bool {
+  any report in damage {
+    report.kind is :missing(gap) and gap.record == record and gap.field == name
+  }
+}
