@@ -22,6 +22,12 @@ pub data Penalty { damage: Int = 0, doubt: Int = 0 }
 
 Penalty is Ordered
 
+// Up to this many values and fields, every sum in the search fits in an Int, even at the highest
+// costs. Reading a longer list would take hundreds of terabytes.
+const max_size = 1 << 45
+
 fn Penalty.plus(self, damage: Int = 0, doubt: Int = 0) -> Penalty {
+  proved require 0 <= @damage + damage <= Int.max_value() and 0 <= @doubt + doubt <= Int.max_value()
+
   Penalty { damage: @damage + damage, doubt: @doubt + doubt }
 }

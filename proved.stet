@@ -1,8 +1,31 @@
 // Laws about several calls, in the words that a caller uses. This file is only here for its proofs.
-import ./regroup { Costs, Damage, Field, Reading, Record }
+import ./regroup { Costs, Damage, Doubt, Field, Reading, Record }
 
 // What a caller says about one field.
 pub data Column { name: Int, accepts: fn(Int) -> Bool, is_optional: Bool, is_repeatable: Bool }
+
+// These laws cover the tests that this file stores. Those are tables, since a table always returns,
+// and can give whatever answers a caller's test would give for a list.
+pub fn field_from_table(name: Int, doubts: Map<Int, Doubt>) -> Field<Int, Int> {
+  Field.graded(name, look_up(_, doubts))
+}
+
+pub fn column_from_table(name: Int, accepted: Set<Int>) -> Column {
+  Column { name, accepts: is_among(_, accepted), is_optional: false, is_repeatable: false }
+}
+
+fn look_up(value: Int, doubts: Map<Int, Doubt>) -> Doubt? { try doubts.get(value) }
+
+fn is_among(value: Int, accepted: Set<Int>) -> Bool { accepted.has(value) }
+
+// If the fields' tests return, so does `read`, for up to 35 trillion values and as many fields.
+pub fn read_any_list(values: [Int], fields: [Field<Int, Int>], costs: Costs) -> Reading<Int, Int> {
+  require values.size <= 35_000_000_000_000 and fields.size <= 35_000_000_000_000
+  claim never panics
+  claim terminates
+
+  regroup.read(values, fields, costs)
+}
 
 // Describes one field, and reads a list with it between any others that have different names.
 pub fn read_with(
@@ -14,6 +37,8 @@ pub fn read_with(
 ) -> Reading<Int, Int> {
   require before.all(other => other.name != column.name)
   require after.all(other => other.name != column.name)
+
+  claim result.records.sum(record => record.cells.size) + result.skipped.size == values.size
 
   // The getters only return values that the caller's own test accepted.
   claim every record in result.records {

@@ -85,6 +85,7 @@ fn gather_records<Name: Copy, Value: Copy>(
 }
 
 fn gather_skipped<Value: Copy>(values: [Value], places: [Place]) -> List<Skipped<Value>> {
+  proved require places.size == values.size
   claim are_skipped_by(values, places, result)
   claim result.size + places.count(place => place is not :skipped) == places.size
 

@@ -3,6 +3,8 @@
 
 pub module
 
+must only panic explicitly
+
 part damage, faults, field, penalty, reading, rules, search
 part proofs/choices, proofs/least, proofs/reports
 
@@ -13,6 +15,8 @@ pub fn read<Name: Copy, Value: Copy + Equal>(
   fields: [Field<Name, Value>],
   costs: Costs = Costs {},
 ) -> Reading<Name, Value> {
+  claim terminates
+
   // The places make a reading, and the rest of the result describes that reading.
   claim is_allowed(values, fields, result.places)
   claim are_records_of(values, fields, result.places, result.records)
@@ -59,6 +63,7 @@ pub fn read<Name: Copy, Value: Copy + Equal>(
     every cell in record.cells { is_accepted(fields, cell) }
   }
 
+  if max(values.size, fields.size) > max_size { panic("the penalty might not fit in an Int") }
   Assignment { places, penalty } = cheapest_assignment(values, fields, costs)
   records = gather_records(values, fields, places)
   skipped = gather_skipped(values, places)

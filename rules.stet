@@ -230,7 +230,7 @@ spec fn gap_cost<Name, Value>(
     result == costs.missing * fields[first..end].count(field => not field.is_optional)
   }
 
-  claim result >= 0
+  claim 0 <= result <= 65_535 * max(end - first, 0)
   decreases max(end - first, 0)
 
   if not (0 <= first < end <= fields.size) { return 0 }

@@ -36,6 +36,7 @@ fn cheapest_assignment<Name, Value: Equal>(
   fields: [Field<Name, Value>],
   costs: Costs,
 ) -> Assignment {
+  proved require values.size <= max_size and fields.size <= max_size
   claim is_allowed(values, fields, result.places)
   claim result.penalty.score() == score_of(values, fields, costs, result.places)
   claim every other: List<Place> {
@@ -67,17 +68,30 @@ fn cheapest_assignment<Name, Value: Equal>(
     no_reading_is_cheaper(values, fields, costs, other, values.size)
   }
 
+  prove every position in 0..values.size {
+    every passed in 0..=fields.size { can_follow(choices[position], passed) }
+  } by {
+    best_move_can_be_followed(values, fields, costs, position, choices[position], passed)
+  }
+
   places = follow(choices)
   proof best_choices_cost_least(values, fields, costs, choices, places, values.size)
   Assignment { places, penalty: totals[0] }
 }
 
 fn follow(choices: [List<Choice>]) -> List<Place> {
+  proved require every row in choices {
+    row.size == choices[0].size
+      and row.size > 0
+      and every passed in 0..row.size { can_follow(row, passed) }
+  }
+
   claim result.size == choices.size and follows(choices, result)
 
   var places = List<Place>(), passed: Size = 0
   for position, row in choices {
     invariant places.size == position and passed == passed_before(places, position)
+    invariant choices.is_empty() or passed < choices[0].size
 
     place = chosen_place(row, passed)
     if place is :starts(field) | :joins(field) { passed = field + 1 }
@@ -89,6 +103,7 @@ fn follow(choices: [List<Choice>]) -> List<Place> {
 
 // For each `passed`, the damage of ending the record there.
 fn closing_damage<Name, Value>(fields: [Field<Name, Value>], costs: Costs) -> List<Int> {
+  proved require fields.size <= max_size
   claim are_endings(fields, costs, result)
 
   var damage = List.filled(fields.size + 1, 0)
@@ -110,7 +125,8 @@ fn best_stage<Name, Value: Equal>(
   closing: [Int],
   later: [Penalty],
 ) -> Stage {
-  proved require position < values.size and are_endings(fields, costs, closing)
+  proved require position < values.size <= max_size and fields.size <= max_size
+  proved require are_endings(fields, costs, closing)
   proved require are_least(values, fields, costs, position + 1, later)
   claim are_least(values, fields, costs, position, result.totals)
   claim are_best(values, fields, costs, position, result.choices)
@@ -164,6 +180,8 @@ fn filled_totals<Name, Value>(
   fields: [Field<Name, Value>],
   later: [Penalty],
 ) -> List<Penalty?> {
+  proved require later.size == fields.size + 1
+  proved require every total in later { total.score().is_within(2 * max_size, max_size - 1) }
   claim result.size == fields.size and every field in 0..fields.size {
     is_filled_total(value, fields, later, field, result[field])
   }
@@ -182,12 +200,19 @@ fn best_onward<Name, Value>(
   costs: Costs,
   filled: [Penalty?],
 ) -> List<Onward> {
-  proved require filled.size == fields.size
+  proved require filled.size == fields.size <= max_size
+  proved require every total in filled {
+    if total is some(each) { each.score().is_within(2 * max_size, max_size) }
+  }
+
   claim are_onward(fields, costs, filled, result, 0)
 
   var onward = List.filled(fields.size + 1, Onward { is_stop: false, total: none })
   for field in reverse 0..fields.size {
     invariant are_onward(fields, costs, filled, onward, field)
+    invariant if onward[field].total is some(total) {
+      total.score().is_within(2 * max_size + fields.size - field, max_size)
+    }
 
     beyond = onward[field + 1].total.map(rest => rest.plus(absence_cost(fields[field], costs)))
     is_stop = filled[field] is some(total) and is_no_worse(total, beyond)
@@ -212,7 +237,8 @@ fn best_move(
 }
 
 fn chosen_place(choices: [Choice], passed: Size) -> Place {
-  claim is_chosen(choices, passed, result)
+  proved require can_follow(choices, passed)
+  claim is_chosen(choices, passed, result) and passed_after(passed, result) < choices.size
 
   match choices[passed].move {
     :repeat => :joins(passed - 1)
@@ -223,13 +249,14 @@ fn chosen_place(choices: [Choice], passed: Size) -> Place {
 }
 
 fn next_stop(choices: [Choice], first: Size) -> Size {
+  proved require has_stop(choices, first)
   claim is_next_stop(choices, first, result)
 
   for field in first..choices.size {
     if choices[field].is_stop { return field }
   }
 
-  panic("a move is only chosen if it leads to a field")
+  never  // A move is only chosen if it leads to a field.
 }
 
 fn is_no_worse(total: Penalty, other: Penalty?) -> Bool {
@@ -241,5 +268,7 @@ fn absence_cost<Name, Value>(field: Field<Name, Value>, costs: Costs) -> Int {
 }
 
 fn is_duplicate<Value: Equal>(values: [Value], position: Size) -> Bool {
+  proved require position < values.size
+
   position > 0 and values[position] == values[position - 1]
 }

@@ -140,6 +140,52 @@ spec fn is_next_stop(row: [Choice], first: Int, stop: Int) -> Bool {
     and every field in first..stop { not row[field].is_stop }
 }
 
+spec fn has_stop(row: [Choice], first: Int) -> Bool {
+  first >= 0 and any field in first..row.size - 1 { row[field].is_stop }
+}
+
+// Whether the move that's chosen leads somewhere.
+spec fn can_follow(row: [Choice], passed: Int) -> Bool {
+  0 <= passed < row.size and match row[passed].move {
+    :repeat => passed > 0
+    :advance => has_stop(row, passed)
+    :start => has_stop(row, 0)
+    :skip => true
+  }
+}
+
+proof fn onward_has_stop<Name, Value: Equal>(
+  values: [Value],
+  fields: [Field<Name, Value>],
+  costs: Costs,
+  position: Int,
+  row: [Choice],
+  first: Int,
+) {
+  require are_best(values, fields, costs, position, row), 0 <= first <= fields.size
+  claim if least_onward(values, fields, costs, position, first) is not none { has_stop(row, first) }
+  decreases fields.size - first
+
+  if first < fields.size {
+    onward_has_stop(values, fields, costs, position, row, first + 1)
+  }
+}
+
+proof fn best_move_can_be_followed<Name, Value: Equal>(
+  values: [Value],
+  fields: [Field<Name, Value>],
+  costs: Costs,
+  position: Int,
+  row: [Choice],
+  passed: Int,
+) {
+  require are_best(values, fields, costs, position, row), 0 <= passed <= fields.size
+  claim can_follow(row, passed)
+
+  onward_has_stop(values, fields, costs, position, row, 0)
+  onward_has_stop(values, fields, costs, position, row, passed)
+}
+
 spec fn is_chosen(row: [Choice], passed: Int, place: Place) -> Bool {
   0 <= passed < row.size and match row[passed].move {
     :repeat => place is :joins(field) and field == passed - 1

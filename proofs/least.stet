@@ -10,6 +10,10 @@ spec fn least<Name, Value: Equal>(
   position: Int,
   passed: Int,
 ) -> Score {
+  claim result.is_within(
+    max(values.size - position, 0) + fields.size,
+    max(values.size - position, 0),
+  )
   decreases (max(values.size - position, 0), fields.size + 2)
 
   ending = ending_score(fields, costs, passed)
@@ -43,6 +47,10 @@ spec fn least_onward<Name, Value: Equal>(
   position: Int,
   field: Int,
 ) -> Score? {
+  claim if result is some(total) {
+    total.is_within(values.size - position + 2 * fields.size - field, values.size - position)
+  }
+
   decreases (max(values.size - position, 0), max(fields.size + 1 - field, 0))
 
   if not (0 <= field < fields.size) { return none }
@@ -60,11 +68,20 @@ spec fn least_filled<Name, Value: Equal>(
   position: Int,
   field: Int,
 ) -> Score? {
+  claim if result is some(total) {
+    total.is_within(values.size - position + fields.size, values.size - position)
+  }
+
   decreases (max(values.size - position, 0), 0)
 
   if not (0 <= position < values.size) { return none }
   doubt = try doubt_in(values[position], fields, field)
   least(values, fields, costs, position + 1, field + 1).plus(Score { damage: 0, doubt })
+}
+
+// Whether a score is no more than so many faults and so many doubts could add up to.
+spec fn Score.is_within(self, faults: Int, doubts: Int) -> Bool {
+  0 <= @damage <= 65_535 * faults and 0 <= @doubt <= 65_535 * doubts
 }
 
 spec fn lesser(a: Score, b: Score) -> Score {
