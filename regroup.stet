@@ -6,7 +6,7 @@ pub module
 must only panic explicitly
 
 part damage, faults, field, penalty, reading, rules, search
-part proofs/choices, proofs/least, proofs/reports
+part proofs/choices, proofs/least, proofs/reports, proofs/ties
 
 // Returns the reading of the whole list that has the lowest penalty. There always is one, since any
 // value can be skipped. Each field's test is called once on each value.
@@ -42,6 +42,14 @@ pub fn read<Name: Copy, Value: Copy + Equal>(
   claim every other: List<Place> {
     if is_allowed(values, fields, other) {
       result.penalty.score().is_at_most(score_of(values, fields, costs, other))
+    }
+  }
+
+  // Of those that cost the same, it's the first.
+  claim every other: List<Place> {
+    if is_allowed(values, fields, other)
+        and score_of(values, fields, costs, other) == result.penalty.score() {
+      wins_tie(result.places, other)
     }
   }
 

@@ -38,6 +38,24 @@ pub spec fn score_of<Name, Value: Equal>(
     .plus(ending_score(fields, costs, passed_before(places, places.size)))
 }
 
+// Whether a reading has the preferred place at the first value on which the two differ, if any.
+pub spec fn wins_tie(places: [Place], other: [Place]) -> Bool {
+  places.size == other.size and every position in 0..places.size {
+    if every earlier in 0..position { places[earlier] == other[earlier] } {
+      places[position] == other[position] or places[position].is_preferred_to(other[position])
+    }
+  }
+}
+
+// The open record comes before a new one, an earlier field before a later one, and skipping last.
+spec fn Place.is_preferred_to(self, other: Place) -> Bool {
+  match self {
+    :joins(field) => if other is :joins(rival) { field < rival } else { true }
+    :starts(field) => if other is :starts(rival) { field < rival } else { other is :skipped }
+    :skipped => false
+  }
+}
+
 // Whether the records have each value that isn't skipped, once and in order, and as its place says.
 pub spec fn are_records_of<Name, Value>(
   values: [Value],

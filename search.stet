@@ -45,6 +45,13 @@ fn cheapest_assignment<Name, Value: Equal>(
     }
   }
 
+  claim every other: List<Place> {
+    if is_allowed(values, fields, other)
+        and score_of(values, fields, costs, other) == result.penalty.score() {
+      wins_tie(result.places, other)
+    }
+  }
+
   closing = closing_damage(fields, costs)
   var totals = closing.map(damage => Penalty { damage })
   var choices = List.filled(values.size, List<Choice>())
@@ -76,6 +83,15 @@ fn cheapest_assignment<Name, Value: Equal>(
 
   places = follow(choices)
   proof best_choices_cost_least(values, fields, costs, choices, places, values.size)
+  prove every other: List<Place> {
+    if is_allowed(values, fields, other)
+        and score_of(values, fields, costs, other) == totals[0].score() {
+      wins_tie(places, other)
+    }
+  } by {
+    best_choices_win_ties(values, fields, costs, choices, places, other)
+  }
+
   Assignment { places, penalty: totals[0] }
 }
 

@@ -57,7 +57,7 @@ spec fn are_onward<Name, Value>(
         and if onward[field].is_stop {
           here is not none and either(here, beyond) == here
         } else {
-          either(here, beyond) == beyond
+          either(here, beyond) == beyond and (here is none or here != beyond)
         }
     }
 }
@@ -97,6 +97,7 @@ spec fn are_best<Name, Value: Equal>(
   }
 }
 
+// Whether a move is the first that achieves the least total.
 spec fn is_best_move<Name, Value: Equal>(
   values: [Value],
   fields: [Field<Name, Value>],
@@ -106,14 +107,19 @@ spec fn is_best_move<Name, Value: Equal>(
   move: Move,
 ) -> Bool {
   best = least(values, fields, costs, position, passed)
+  can_repeat = 0 < passed <= fields.size
+    and fields[passed - 1].is_repeatable
+    and least_filled(values, fields, costs, position, passed - 1) == best
+  can_advance = passed > 0 and least_onward(values, fields, costs, position, passed) == best
+  can_start = least_onward(values, fields, costs, position, 0) is some(start)
+    and ending_score(fields, costs, passed).plus(start) == best
+
   0 <= position < values.size and match move {
-    :repeat => 0 < passed <= fields.size
-      and fields[passed - 1].is_repeatable
-      and least_filled(values, fields, costs, position, passed - 1) == best
-    :advance => passed > 0 and least_onward(values, fields, costs, position, passed) == best
-    :start => least_onward(values, fields, costs, position, 0) is some(start)
-      and ending_score(fields, costs, passed).plus(start) == best
+    :repeat => can_repeat
+    :advance => can_advance and not can_repeat
+    :start => can_start and not (can_repeat or can_advance)
     :skip => least_via(values, fields, costs, position, passed, :skipped) == best
+      and not (can_repeat or can_advance or can_start)
   }
 }
 
@@ -131,6 +137,7 @@ spec fn is_best_stop<Name, Value: Equal>(
     best is not none and best == least_filled(values, fields, costs, position, field)
   } else {
     best == passing(fields[field], costs, least_onward(values, fields, costs, position, field + 1))
+      and (best is none or best != least_filled(values, fields, costs, position, field))
   }
 }
 

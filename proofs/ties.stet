@@ -1,0 +1,135 @@
+// Why a tie goes to the reading that README.md says it does.
+
+part of regroup
+
+// No field before the next stop costs as little as the stop does.
+proof fn next_stop_is_earliest<Name, Value: Equal>(
+  values: [Value],
+  fields: [Field<Name, Value>],
+  costs: Costs,
+  position: Int,
+  row: [Choice],
+  first: Int,
+  field: Int,
+) {
+  require are_best(values, fields, costs, position, row), 0 <= first <= field < fields.size
+  require every passed in first..=field { not row[passed].is_stop }
+  claim if least_filled(values, fields, costs, position, field) is some(filled) {
+    least_onward(values, fields, costs, position, first) is some(onward)
+      and not filled.plus(Score { damage: gap_cost(fields, costs, first, field), doubt: 0 })
+        .is_at_most(onward)
+  }
+
+  decreases field - first
+
+  if first < field {
+    next_stop_is_earliest(values, fields, costs, position, row, first + 1, field)
+  }
+}
+
+proof fn best_choice_wins_ties<Name, Value: Equal>(
+  values: [Value],
+  fields: [Field<Name, Value>],
+  costs: Costs,
+  position: Int,
+  row: [Choice],
+  passed: Int,
+  chosen: Place,
+  other: Place,
+) {
+  require 0 <= position < values.size, may_go(values[position], fields, passed, other)
+  require are_best(values, fields, costs, position, row), is_chosen(row, passed, chosen)
+  require least_via(values, fields, costs, position, passed, other)
+    == least(values, fields, costs, position, passed)
+  claim chosen == other or chosen.is_preferred_to(other)
+
+  if other is :starts(field) {
+    onward_is_least(values, fields, costs, position, 0, field)
+    if chosen is :starts(stop) and field < stop {
+      next_stop_is_earliest(values, fields, costs, position, row, 0, field)
+    }
+  }
+
+  if other is :joins(field) and field >= passed {
+    onward_is_least(values, fields, costs, position, passed, field)
+    if chosen is :joins(stop) and field < stop {
+      next_stop_is_earliest(values, fields, costs, position, row, passed, field)
+    }
+  }
+}
+
+proof fn same_start_passes_alike(places: [Place], other: [Place], count: Int) {
+  require 0 <= count <= min(places.size, other.size)
+  require every position in 0..count { places[position] == other[position] }
+  claim passed_before(places, count) == passed_before(other, count)
+  decreases count
+
+  if count > 0 { same_start_passes_alike(places, other, count - 1) }
+}
+
+// From any position on, a reading costs at least what `least` promised there.
+proof fn no_ending_is_cheaper<Name, Value: Equal>(
+  values: [Value],
+  fields: [Field<Name, Value>],
+  costs: Costs,
+  places: [Place],
+  position: Int,
+) {
+  require is_allowed(values, fields, places), 0 <= position <= values.size
+  claim score_before(values, fields, costs, places, position)
+    .plus(least(values, fields, costs, position, passed_before(places, position)))
+    .is_at_most(score_of(values, fields, costs, places))
+  decreases values.size - position
+
+  if position < values.size {
+    no_ending_is_cheaper(values, fields, costs, places, position + 1)
+    no_place_is_cheaper(
+      values,
+      fields,
+      costs,
+      position,
+      passed_before(places, position),
+      places[position],
+    )
+  }
+}
+
+proof fn best_choices_win_ties<Name, Value: Equal>(
+  values: [Value],
+  fields: [Field<Name, Value>],
+  costs: Costs,
+  choices: [List<Choice>],
+  places: [Place],
+  other: [Place],
+) {
+  require choices.size == values.size, places.size == values.size, follows(choices, places)
+  require every position in 0..values.size {
+    are_best(values, fields, costs, position, choices[position])
+  }
+
+  require is_allowed(values, fields, other)
+  require score_of(values, fields, costs, other) == least(values, fields, costs, 0, 0)
+  claim wins_tie(places, other)
+
+  prove every position in 0..values.size {
+    if every earlier in 0..position { places[earlier] == other[earlier] } {
+      places[position] == other[position] or places[position].is_preferred_to(other[position])
+    }
+  } by {
+    passed = passed_before(other, position)
+    same_start_passes_alike(places, other, position)
+    no_reading_is_cheaper(values, fields, costs, other, position)
+    no_place_is_cheaper(values, fields, costs, position, passed, other[position])
+    no_ending_is_cheaper(values, fields, costs, other, position + 1)
+    best_choice_wins_ties(
+      values,
+      fields,
+      costs,
+      position,
+      choices[position],
+      passed,
+      places[position],
+      other[position],
+    )
+  }
+}
