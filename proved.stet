@@ -1,4 +1,9 @@
 // Laws about several calls, in the words that a caller uses. This file is only here for its proofs.
+
+// This covers the whole package. In regroup.stet, it would make each importer's release prove the
+// guards again for its own types, and that fails for some.
+must only panic explicitly
+
 import ./regroup { Costs, Damage, Doubt, Field, Reading, Record }
 
 // What a caller says about one field.

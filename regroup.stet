@@ -3,8 +3,6 @@
 
 pub module
 
-must only panic explicitly
-
 part damage, faults, field, penalty, reading, rules, search
 part proofs/choices, proofs/least, proofs/reports, proofs/ties
 

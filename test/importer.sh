@@ -1,0 +1,52 @@
+#!/bin/sh
+# Releases a separate program that imports the package. It has types that the package's own proofs
+# aren't checked for, a test that may panic, and a claim that relies on one of the package's.
+set -eu
+package=$PWD
+folder=$(mktemp -d)
+trap 'rm -rf "$folder"' EXIT
+cd "$folder"
+stet new app tool empty
+cd app
+stet add "$package" local/regroup
+
+cat > src/main.stet <<'END'
+must only panic explicitly
+
+import local/regroup { Doubt, Field, Reading }
+
+type Measure = year | rainfall
+
+fn is_year(number: F64) -> Bool { 1900.0 <= number <= 2100.0 }
+
+fn doubt_of_rainfall(number: F64) -> Doubt? {
+  if number < 0.0 { panic("the gauge is broken") }
+  if number < 1900.0 { 1 } else { none }
+}
+
+fn read_weather(numbers: [F64]) -> Reading<Measure, F64> {
+  regroup.read(numbers, [
+    Field.new(Measure.year, is_year),
+    Field.graded(Measure.rainfall, doubt_of_rainfall),
+  ])
+}
+
+fn is_age(text: Str) -> Bool { text.to_int() is not none }
+
+fn read_ages(lines: [Text]) -> Reading<Str, Text> {
+  claim result.records.sum(record => record.cells.size) + result.skipped.size == lines.size
+
+  regroup.read(lines, [Field<Str, Text>.new("age", is_age)])
+}
+
+fn main() {
+  weather = read_weather([2020.0, 640.5, 0.0 / 0.0, 2021.0])
+  lines: List<Text> = ["34", "Bo", "41"]
+  Console.print("{weather.places} {weather.penalty.damage} {read_ages(lines).places}")
+}
+END
+
+stet release
+printed=$(out/main)
+echo "$printed"
+[ "$printed" = "[starts(0), joins(1), skipped, starts(0)] 5 [starts(0), skipped, starts(0)]" ]
