@@ -50,6 +50,18 @@ test "a list may be cut off at either end" {
   expect records("30 Bo 41 Cy", fields) == "age=30; name=Bo age=41; name=Cy"
 }
 
+test "a record that's cut off is skipped if that's cheaper than what it lacks" {
+  reading = regroup.read("30 Bo Rome 41 Cy".words().list(), people())
+  expect reading.places == [:skipped, :starts(0), :joins(1), :joins(2), :skipped]
+  expect reading.damage
+    == [Damage { position: 0, kind: :stray }, Damage { position: 4, kind: :stray }]
+}
+
+test "a record that was pasted twice is two records" {
+  reading = regroup.read("Ann Oslo 30 Ann Oslo 30".words().list(), people())
+  expect reading.records.size == 2 and reading.damage.is_empty()
+}
+
 test "each kind of damage is reported, in order of position" {
   reading = regroup.read("Ann Ann Oslo Bo Rome -- 41 Cy Lima".words().list(), people())
   expect reading.damage == [
@@ -174,6 +186,14 @@ test "fields may share a name" {
   reading = regroup.read("Elm 12 Elm 12".words().list(), fields)
   expect reading.records.size == 2 and reading.damage.is_empty()
   expect reading.records[1].get_all("line") == ["Elm", "12"]
+}
+
+test "a gap is reported even if another field of that name has a value" {
+  fields = [Field.new("line", is_word), Field.new("line", is_number)]
+  reading = regroup.read("Elm".words().list(), fields)
+  expect reading.records[0].get("line") == "Elm"
+  expect reading.damage
+    == [Damage { position: 1, kind: :missing(Gap { record: 0, field: "line" }) }]
 }
 
 type Measure = year | rainfall
