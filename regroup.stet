@@ -14,6 +14,7 @@ pub fn read<Name: Copy, Value: Copy + Equal>(
   costs: Costs = Costs {},
 ) -> Reading<Name, Value> {
   claim terminates
+  claim if succeeds { run_test.calls.size == values.size * fields.size }
 
   // The places make a reading, and the rest of the result describes that reading.
   claim is_allowed(values, fields, result.places)
