@@ -107,7 +107,6 @@ fn follow(choices: [List<Choice>]) -> List<Place> {
   var places = List<Place>(), passed: Size = 0
   for position, row in choices {
     invariant places.size == position and passed == passed_before(places, position)
-    invariant choices.is_empty() or passed < choices[0].size
 
     place = chosen_place(row, passed)
     if place is :starts(field) | :joins(field) { passed = field + 1 }
@@ -124,8 +123,6 @@ fn closing_damage<Name, Value>(fields: [Field<Name, Value>], costs: Costs) -> Li
 
   var damage = List.filled(fields.size + 1, 0)
   for passed in reverse 1..fields.size {
-    invariant damage.size == fields.size + 1 and damage[0] == 0
-
     damage[passed] = damage[passed + 1] + absence_cost(fields[passed], costs)
   }
 

@@ -2,6 +2,7 @@
 
 part of regroup
 
+// The claims on `read` say just what this holds and in what order, so they don't take it on trust.
 spec fn faults_of<Name, Value: Equal>(
   values: [Value],
   fields: [Field<Name, Value>],
@@ -115,10 +116,7 @@ proof fn last_slot_was_filled(places: [Place], gap: Slot, position: Int, count: 
   claim last_slot(places, count).is_before(gap)
   decreases count
 
-  if count > 0 {
-    last_slot_was_filled(places, gap, position, count - 1)
-    prove if slot_of(places, count - 1) is some(slot) { slot == last_slot(places, count) }
-  }
+  if count > 0 { last_slot_was_filled(places, gap, position, count - 1) }
 }
 
 // A gap is passed where it lies between the last slot and the next.
@@ -129,10 +127,7 @@ proof fn neighbors_decide(places: [Place], field_count: Int, gap: Slot, position
     == (last_slot(places, position).is_before(gap)
       and (position == places.size or gap.is_before(last_slot(places, position + 1))))
 
-  if is_passed_at(places, gap, position) {
-    last_slot_was_filled(places, gap, position, position)
-    prove position == places.size or slot_of(places, position) == last_slot(places, position + 1)
-  }
+  if is_passed_at(places, gap, position) { last_slot_was_filled(places, gap, position, position) }
 
   prove every other in 0..position {
     not last_slot(places, position).is_before(last_slot(places, other + 1))
@@ -140,6 +135,7 @@ proof fn neighbors_decide(places: [Place], field_count: Int, gap: Slot, position
     slots_never_go_back(places, field_count, other + 1, position)
   }
 
+  // The values after this one went at least as far as it did.
   prove every other in position..places.size {
     not last_slot(places, other + 1).is_before(last_slot(places, position + 1))
   } by {
@@ -159,9 +155,6 @@ proof fn found_at_its_position<Name, Value: Equal>(
     == (fault.position == position and is_fault(values, fields, places, fault))
 
   is_open(places, fields.size, position)
-  if position < places.size {
-    slots_never_go_back(places, fields.size, position + 1, places.size)
-  }
 
   if fault.kind is :missing(gap)
       and gap.record >= 0
@@ -199,11 +192,7 @@ proof fn faults_are_found_in_order<Name, Value: Equal>(
   claim every fault in faults_before(values, fields, places, end) { fault.position < end }
   decreases end
 
-  if end > 0 {
-    faults_are_found_in_order(values, fields, places, end - 1)
-    prove are_in_order(faults_at(values, fields, places, end - 1))
-    prove every fault in faults_at(values, fields, places, end - 1) { fault.position == end - 1 }
-  }
+  if end > 0 { faults_are_found_in_order(values, fields, places, end - 1) }
 }
 
 // Whether the records of the values before `end` have the indexes that their slots give.
@@ -250,6 +239,8 @@ proof fn empty_slot_is_passed(places: [Place], field_count: Int, gap: Slot) {
   claim is_passed_at(places, gap, position_of(places, gap, 0))
 
   position = position_of(places, gap, 0)
+
+  // The values after this one went at least as far as it did.
   prove every other in position..places.size {
     not last_slot(places, other + 1).is_before(last_slot(places, position + 1))
   } by {
@@ -269,12 +260,6 @@ proof fn reports_match_skipped<Name, Value: Equal>(
   claim skips_match_reports(skipped, damage)
 
   faults = faults_of(values, fields, places)
-  prove every position: Size {
-    skipped.any(each => each.position == position) == (places.get(position) is some(:skipped))
-  } by {
-    prove skipped_positions(places, places.size).has(position)
-      == (places.get(position) is some(:skipped))
-  }
 
   prove every index in 0..faults.size { is_fault(values, fields, places, faults[index]) } by {
     every_fault_is_found(values, fields, places, places.size + 1, faults[index])
@@ -316,7 +301,6 @@ proof fn reports_match_records<Name, Value: Equal>(
     empty_slot_is_passed(places, fields.size, gap)
     fault = Fault { position: position_of(places, gap, 0), kind: :missing(gap) }
     every_fault_is_found(values, fields, places, places.size + 1, fault)
-    prove faults.has(fault)
   }
 
   prove every index in 0..faults.size {

@@ -58,15 +58,6 @@ proof fn best_choice_wins_ties<Name, Value: Equal>(
   }
 }
 
-proof fn same_start_passes_alike(places: [Place], other: [Place], count: Int) {
-  require 0 <= count <= min(places.size, other.size)
-  require every position in 0..count { places[position] == other[position] }
-  claim passed_before(places, count) == passed_before(other, count)
-  decreases count
-
-  if count > 0 { same_start_passes_alike(places, other, count - 1) }
-}
-
 // From any position on, a reading costs at least what `least` promised there.
 proof fn no_ending_is_cheaper<Name, Value: Equal>(
   values: [Value],
@@ -117,7 +108,6 @@ proof fn best_choices_win_ties<Name, Value: Equal>(
     }
   } by {
     passed = passed_before(other, position)
-    same_start_passes_alike(places, other, position)
     no_reading_is_cheaper(values, fields, costs, other, position)
     no_place_is_cheaper(values, fields, costs, position, passed, other[position])
     no_ending_is_cheaper(values, fields, costs, other, position + 1)
