@@ -17,7 +17,7 @@
 4. No other reading has a lower penalty. If my list can be read without damage, it is.
 5. I'm told of every skipped value and of every required field that was left empty, and of nothing
    else.
-6. If my fields' tests return, so does `read`, whatever the values are.
+6. If my fields' tests return, so does `read`, for any list that there's memory to read.
 
 ## Other rules
 - Fields may share a name. They're filled separately, and `get` and `get_all` look in all of them.
@@ -25,5 +25,3 @@
 - A table that's cut off at either end is damaged like any other, so its first or last record is
   reported to lack fields, or is skipped if that's cheaper.
 - Only single values count as duplicates. A whole record that was pasted twice is two records.
-- `read` panics if it's given more than 2^45 values or fields, since the penalty might not fit in an
-  Int. A list that long would take hundreds of terabytes to read.

@@ -48,8 +48,8 @@ a closure. Names and values can be of any type that can be copied and compared. 
 `List<Text>` and your tests take a `Str`, say so with `Field<Str, Text>.new(…)`.
 
 ## What comes back
-`read(values, fields)` never fails, since any value can be skipped. **So look at `damage`** before
-you trust the records. Positions and indexes count from 0.
+`read(values, fields)` never refuses a list for what's in it, since any value can be skipped. **So
+look at `damage`** before you trust the records. Positions and indexes count from 0.
 
 | Part | What it holds |
 |-|-|
@@ -80,20 +80,50 @@ Time and memory grow with the number of values times the number of fields. A mil
 about a second and 300 MB with 100 fields.
 
 ## What's proved
-These hold for every call of `read` that returns. A panic in a field's test is a panic in `read`.
-The proofs are checked here with Int and Str for the names and the values. If a claim of yours relies
-on one, it's proved again for your own types and tests.
+`read` returns whenever the fields' tests do, for up to 35 trillion values and as many fields. No
+index or sum in it can fail, whatever the costs and doubts. And in what it returns:
 - Every value is in exactly one record or in the skipped list, unchanged and in order.
 - No field receives a value that its test rejects.
 - No record is empty, its fields are in order, and only a repeatable one has several values.
 - `penalty` is the reading's true penalty, and no other reading has a lower one.
+- A tie is settled as described above.
 - If the list can be read without damage, none is reported.
+- `damage` has one report for each skipped value and each required field that a record lacks, and
+  no others. They're in order, and each has the right kind, position, record and field name.
 - The costs of the reported damage add up to `penalty.damage`.
 
-The claims are on `read` in regroup.stet, and rules.stet defines their terms.
+A field has the name and the test that you gave it. `Field.new` turns yes into a perfect fit and no
+into a rejection, and `optional` and `repeatable` change nothing else. `get_all` returns just the
+record's values under a name, in order, and `get` returns the first of those.
+
+So for a field from `Field.new` whose name no other field has, it's also proved that:
+- `get` and `get_all` only return values for which your test said yes.
+- It has at most one value in a record, unless it's repeatable.
+- It's reported missing from a record exactly when it's required and `get` returns none.
+
+The claims are on `read` in regroup.stet, on the calls in field.stet and reading.stet, and in
+proved.stet. Their terms are defined in rules.stet and faults.stet.
+
+### Where the proofs stop
+- A panic in a field's test is a panic in `read`, and a test that never ends keeps it from ending.
+  Running out of memory isn't ruled out.
+- The proofs are checked here with Int and Str for the names and the values. If a claim of yours
+  relies on one, it's proved again for your own types and tests.
+- That `read` doesn't panic, and the last three points above, are checked with Int only, and with
+  tests that look their answer up in a table. The table can be any.
+- With a shared name, a report doesn't say which of those fields is empty, and `get` may return
+  another one's value.
+- `read` is proved to run values × fields tests. Its time and memory aren't proved.
+
+## What's checked at run time
+`read` panics at once if it's given more than 2^45 values or fields, since the penalty might not fit
+in an Int. No machine has the memory to read that many.
 
 ## What's only tested
-- Which position, record and field each damage report names.
-- How ties are settled, by comparing with a model that tries every reading.
-- The four calls that make a field, `get` and `get_all`.
-- That `read` returns. Its indexes and sums are checked as it runs.
+- The default costs.
+- That it's fast enough, by reading two tables of a million values. The figures above were measured
+  by hand.
+- That a separate program with other types, such as F64 and Text, can import it and be released.
+
+In case a claim is wrong, `read` is also compared with two slow models, on costs and doubts up to
+65,535. One tries every reading of up to five values. The other goes up to 40 values, or 12 fields.
