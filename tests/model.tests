@@ -1,6 +1,5 @@
 // A slow model that tries every reading of a small puzzle. It's written from the spec's words, and
 // calls none of the package's code.
-import arrays
 import regroup { Cost, Costs, Doubt, Field, Penalty, Place }
 
 // With so few values, duplicates are common.
@@ -21,11 +20,15 @@ pub data Puzzle {
 pub type Numbers = as_drawn | smallest | largest
 
 pub fn Puzzle.with_numbers(self, numbers: Numbers) -> Puzzle {
+  var columns = @columns
+  for edit column in columns {
+    for edit doubt in column.doubts {
+      doubt = doubt.map(number => numbers.nearby(number, lowest: 0))
+    }
+  }
+
   Puzzle {
-    columns: @columns.map(column => Column {
-      ..column,
-      doubts: arrays.map(column.doubts, doubt => numbers.nearby(try doubt, lowest: 0)),
-    }),
+    columns,
     letters: @letters,
     missing: numbers.nearby(@missing, lowest: 1),
     stray: numbers.nearby(@stray, lowest: 1),
