@@ -113,7 +113,9 @@ proved.stet. Their terms are defined in rules.stet and faults.stet.
   tests that look their answer up in a table. The table can be any.
 - With a shared name, a report doesn't say which of those fields is empty, and `get` may return
   another one's value.
-- `read` is proved to run values × fields tests. Its time and memory aren't proved.
+- That your test runs once for each value is proved for two fields, one graded and one not. With
+  other fields, only the search's main call of the tests is counted, which runs values × fields
+  times. Time and memory aren't proved.
 
 ## What's checked at run time
 `read` panics at once if it's given more than 2^45 values or fields, since the penalty might not fit

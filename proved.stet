@@ -32,6 +32,21 @@ pub fn read_any_list(values: [Int], fields: [Field<Int, Int>], costs: Costs) -> 
   regroup.read(values, fields, costs)
 }
 
+// A caller's test may be slow, so it runs once for each value, whichever kind of field has it.
+// `read`'s own count only sees the calls that go through `run_test`.
+pub fn read_with_both_kinds(
+  values: [Int],
+  doubts: Map<Int, Doubt>,
+  accepted: Set<Int>,
+  costs: Costs,
+) -> Reading<Int, Int> {
+  claim if succeeds {
+    look_up.calls.size == values.size and is_among.calls.size == values.size
+  }
+
+  regroup.read(values, [field_from_table(0, doubts), Field.new(1, is_among(_, accepted))], costs)
+}
+
 // Describes one field, and reads a list with it between any others that have different names.
 pub fn read_with(
   values: [Int],
