@@ -122,6 +122,8 @@ proved.stet. Their terms are defined in rules.stet and faults.stet.
 in an Int. No machine has the memory to read that many.
 
 ## What's only tested
+- That the cheapest reading is also the right one, with the default costs and tests that tell the
+  columns apart. Every other row has a cell lost, a cell doubled or a stray value.
 - The default costs.
 - That it's fast enough, by reading two tables of a million values. The figures above were measured
   by hand.
