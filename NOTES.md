@@ -5,6 +5,18 @@
   preferred, so it does. That wouldn't follow from one sum of damage and poor fits, so a penalty has
   two parts, and damage is compared first. The price is that two faults which cancel out go
   unnoticed if the tests accept every value between them.
+- **Should fit also count between two damaged readings?** SPEC.md doesn't say. Today cheaper damage
+  wins however badly the values then fit, so one fault can throw off a table whose graded tests
+  accept each other's values. With one stray value in row 4 of 1,000 and two equal neighbors in row
+  991, the stray is kept, one neighbor is skipped as a duplicate, and 988 records are wrong, though
+  the tests gave their cells the worst doubt. Two lost cells in a table of three columns do the
+  same, since one skip is cheaper. The alternative is to take a clean reading if there is one, and
+  otherwise the lowest sum of damage and doubt. That would put doubts on the same scale as costs,
+  and change what today's callers get.
+- **Should a caller be told of a tie?** SPEC.md doesn't ask for it, so they aren't. If the tests
+  can't tell where a cell was lost, the gap is reported as late as it can be, and the records before
+  it are shifted with no report of their own. The alternative is to return the stretch in which
+  equally cheap readings differ.
 - **What is a "repeated value"?** SPEC.md uses the word both for damage and for a field. Here a
   *repeatable* field takes several values in a row, which is no damage. A *duplicate* is a skipped
   value that equals the one just before it, which is damage, but by default less than a stray.
@@ -24,4 +36,7 @@
 - With no fields, every value is skipped. With no values, there are no records and no damage.
 - A table that's cut off at either end is damaged like any other, so its first or last record is
   reported to lack fields, or is skipped if that's cheaper.
+- Two neighboring records that both lost cells can be read as one, whatever the tests. If Ann's age
+  and Bo's name are lost, Ann gets Bo's age, and with only those two fields nothing is reported.
+- If a duplicate costs more than a stray, the first copy is skipped in its place, as a stray.
 - Only single values count as duplicates. A whole record that was pasted twice is two records.

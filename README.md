@@ -69,9 +69,17 @@ look at `damage`** before you trust the records. Positions and indexes count fro
 To change the costs, pass a third argument such as `Costs { missing: 4 }`. Each is from 1 to 65,535.
 
 The reading with the least damage wins, and doubt only decides between those whose damage costs the
-same. So a clean reading always beats a damaged one, even if its values fit badly. If two fields
-accept each other's values, two lost cells can cancel out and go unreported, so **have each test
-reject all that it safely can.** With graded tests, a high `penalty.doubt` is a sign of that.
+same. So a clean reading always beats a damaged one, even if its values fit badly.
+
+**Have each test reject all that it safely can,** since even the highest doubt is no substitute.
+Where fields accept each other's values, a long run of records can be shifted by a field:
+- Two faults can cancel out and go unreported, or pass for one cheaper fault.
+- One fault can be blamed on two equal neighbors far away, since a duplicate is the cheapest damage.
+  If all three costs are equal, doubt decides that.
+- If neither damage nor doubt says where a cell was lost, it's reported as late as it can be.
+
+So a record can be wrong though no report names it. With graded tests, a high `penalty.doubt` is a
+sign of that.
 
 In a tie, the first value on which the readings differ decides. It goes to the earliest field of the
 open record, or else the earliest field of a new record, and is skipped as a last resort.
@@ -105,6 +113,7 @@ The claims are on `read` in regroup.stet, on the calls in field.stet and reading
 proved.stet. Their terms are defined in rules.stet and faults.stet.
 
 ### Where the proofs stop
+- They say that the reading is the cheapest, and not that it's the table that you had.
 - A panic in a field's test is a panic in `read`, and a test that never ends keeps it from ending.
   Running out of memory isn't ruled out.
 - The proofs are checked here with Int and Str for the names and the values. If a claim of yours

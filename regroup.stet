@@ -32,7 +32,7 @@ pub fn read<Name: Copy, Value: Copy + Equal>(
   claim are_in_order(faults_of(values, fields, result.places))
   claim are_reports_of(fields, faults_of(values, fields, result.places), result.damage)
 
-  // A caller who checks what's reported overlooks nothing, and is sent to no sound record.
+  // The reports agree with the skipped list, and with the gaps in the records.
   claim skips_match_reports(result.skipped, result.damage)
   claim gaps_are_reported(fields, result.places, result.records, result.damage)
   claim reported_gaps_are_real(fields, result.places, result.records, result.damage)

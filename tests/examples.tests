@@ -121,6 +121,37 @@ test "a clean reading wins, however badly its values fit" {
   expect records("Oslo Ann Rome Bo", homes(), cheap) == "name=Oslo city=Ann; name=Rome city=Bo"
 }
 
+// Ann has lost her city, and Paris lives in Paris.
+test "cheaper damage wins, however badly the values then fit" {
+  words = "Ann Bo Rome Cy Lima Paris Paris"
+  expect records(words, homes()) == "name=Ann city=Bo; name=Rome city=Cy; name=Lima city=Paris"
+  expect regroup.read(words.words().list(), homes()).damage
+    == [Damage { position: 6, kind: :duplicate }]
+
+  expect records(words, homes(), Costs { missing: 1, stray: 1, duplicate: 1 })
+    == "name=Ann; name=Bo city=Rome; name=Cy city=Lima; name=Paris city=Paris"
+}
+
+test "if the tests can't tell where a cell was lost, the last record is blamed" {
+  fields = [Field.new("name", is_word), Field.new("city", is_word)]
+  words = "Ann Bo Rome Cy Lima"
+  expect records(words, fields) == "name=Ann city=Bo; name=Rome city=Cy; name=Lima"
+  expect regroup.read(words.words().list(), fields).damage
+    == [Damage { position: 5, kind: :missing(Gap { record: 2, field: "city" }) }]
+}
+
+// Ann's age and Bo's name are lost.
+test "two neighbors that each lost a cell can pass for one record" {
+  fields = [Field.new("name", is_word), Field.new("age", is_number)]
+  expect records("Ann 41", fields) == "name=Ann age=41"
+  expect records("Ann Oslo Rome 41", people()) == "name=Ann city=Oslo age=41"
+}
+
+test "if a duplicate costs more than a stray, the first copy is skipped as a stray" {
+  reading = regroup.read("Ann Oslo 30 30".words().list(), people(), Costs { duplicate: 9 })
+  expect reading.damage == [Damage { position: 2, kind: :stray }]
+}
+
 test "a later value can decide how an earlier one is read" {
   fields = [Field.new("title", is_word).optional(), Field.new("name", is_word), people()[2]]
   expect records("Dr Ann 30", fields) == "title=Dr name=Ann age=30"
