@@ -120,6 +120,9 @@ proved.stet. Their terms are defined in rules.stet and faults.stet.
   relies on one, it's proved again for your own types and tests.
 - That `read` doesn't panic, and the last three points above, are checked with Int only, and with
   tests that look their answer up in a table. The table can be any.
+- To rule out a panic with your own types and tests, `require` a limit on the list's size and write
+  `claim never panics` on the function that calls `read`. Stet refuses that call under
+  `must not panic`.
 - With a shared name, a report doesn't say which of those fields is empty, and `get` may return
   another one's value.
 - That your test runs once for each value is proved for two fields, one graded and one not. With

@@ -1,6 +1,6 @@
 #!/bin/sh
 # Releases a separate program that imports the package. It has types that the package's own proofs
-# aren't checked for, a test that may panic, and a claim that relies on one of the package's.
+# aren't checked for, a test that may panic, and claims that rely on the package's.
 set -eu
 package=$PWD
 folder=$(mktemp -d)
@@ -34,6 +34,8 @@ fn read_weather(numbers: [F64]) -> Reading<Measure, F64> {
 fn is_age(text: Str) -> Bool { text.to_int() is not none }
 
 fn read_ages(lines: [Text]) -> Reading<Str, Text> {
+  require lines.size <= 1_000_000
+  claim never panics
   claim result.records.sum(record => record.cells.size) + result.skipped.size == lines.size
 
   regroup.read(lines, [Field<Str, Text>.new("age", is_age)])
