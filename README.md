@@ -85,7 +85,7 @@ In a tie, the first value on which the readings differ decides. It goes to the e
 open record, or else the earliest field of a new record, and is skipped as a last resort.
 
 Time and memory grow with the number of values times the number of fields. A million values take
-about a second and 300 MB with 100 fields.
+one or two seconds and 300 MB with 100 fields.
 
 ## What's proved
 `read` returns whenever the fields' tests do, for up to 35 trillion values and as many fields. No
