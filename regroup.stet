@@ -37,10 +37,11 @@ pub fn read<Name: Copy, Value: Copy + Equal>(
   claim gaps_are_reported(fields, result.places, result.records, result.damage)
   claim reported_gaps_are_real(fields, result.places, result.records, result.damage)
 
-  // No reading is cheaper.
+  // No reading is better.
   claim every other: List<Place> {
     if is_allowed(values, fields, other) {
-      result.penalty.score().is_at_most(score_of(values, fields, costs, other))
+      result.penalty.score()
+        .is_as_good_as(score_of(values, fields, costs, other), weight_of(values, fields))
     }
   }
 

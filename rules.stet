@@ -14,6 +14,25 @@ pub spec fn Score.is_at_most(self, other: Score) -> Bool {
   @damage < other.damage or (@damage == other.damage and @doubt <= other.doubt)
 }
 
+pub spec fn Score.total(self, weight: Int) -> Int { @damage * weight + @doubt }
+
+// A clean reading beats a damaged one, and doubt decides between two clean ones. Between two
+// damaged ones the lower total wins, and then the lower damage.
+pub spec fn Score.is_as_good_as(self, other: Score, weight: Int) -> Bool {
+  if @damage == 0 { return other.damage > 0 or @doubt <= other.doubt }
+  other.damage > 0
+    and (@total(weight) < other.total(weight)
+      or (@total(weight) == other.total(weight) and @damage <= other.damage))
+}
+
+// The highest doubt that any field gives to any value, and at least 1.
+pub spec fn weight_of<Name, Value>(values: [Value], fields: [Field<Name, Value>]) -> Int {
+  claim 1 <= result <= 65_535
+
+  last = values.last() else return 1
+  max(weight_of(values[..values.size - 1], fields), highest_doubt(last, fields, fields.size))
+}
+
 pub spec fn Penalty.score(self) -> Score { Score { damage: @damage, doubt: @doubt } }
 
 // Whether these places make a reading of the whole list.
@@ -182,6 +201,14 @@ spec fn doubt_in<Name, Value>(value: Value, fields: [Field<Name, Value>], field:
   claim if result is not none { 0 <= field < fields.size }
 
   if 0 <= field < fields.size { run_test(fields[field], value) } else { none }
+}
+
+// The highest doubt that the fields before `end` give to a value, or 0 if they all reject it.
+spec fn highest_doubt<Name, Value>(value: Value, fields: [Field<Name, Value>], end: Int) -> Int {
+  claim 0 <= result <= 65_535
+
+  if end <= 0 { return 0 }
+  max(highest_doubt(value, fields, end - 1), Int(doubt_in(value, fields, end - 1) else 0))
 }
 
 spec fn score_before<Name, Value: Equal>(

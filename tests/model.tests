@@ -91,25 +91,29 @@ pub fn Puzzle.penalty_of(self, places: [Place]) -> Penalty? {
   Penalty { damage, doubt }
 }
 
-// The first reading with the least damage, and among those the least doubt.
+// The first clean reading with the least doubt, or if there's none, the first with the lowest
+// total.
 pub fn Puzzle.cheapest(self) -> List<Place> {
   var readings: List<List<Place>> = [[]]
   for _ in @letters { readings = @extended(readings) }
-  @first_of_cheapest(readings)
+  @winner(readings)
 }
 
 // The same for a puzzle that has too many readings to list. Readings that last filled the same
-// field can go on in the same ways, so only the best of them is kept.
+// field can go on in the same ways, so only the best of them in each order is kept.
 pub fn Puzzle.cheapest_by_pruning(self) -> List<Place> {
   var readings: List<List<Place>> = [[]]
   for _ in @letters {
     readings = @extended(readings)
-    best =
-      readings.group_by(places => last_field(places)).map((_, alike) => @first_of_cheapest(alike))
+    var best = List<List<Place>>()
+    for _, alike in readings.group_by(places => last_field(places)) {
+      for order in Order.all { best.push(@first_of_cheapest(alike, order)) }
+    }
+
     readings.retain(places => best.has(places))
   }
 
-  @first_of_cheapest(readings)
+  @winner(readings)
 }
 
 // Every way to read one more letter that breaks no rule, in the order in which ties are settled.
@@ -123,13 +127,31 @@ fn Puzzle.extended(self, readings: [List<Place>]) -> List<List<Place>> {
     .filter(places => @penalty_of(places) is not none)
 }
 
-fn Puzzle.first_of_cheapest(self, readings: [List<Place>]) -> List<Place> {
+type Order = damage_then_doubt | total_then_damage
+
+fn Puzzle.winner(self, readings: [List<Place>]) -> List<Place> {
+  least_damaged = @first_of_cheapest(readings, :damage_then_doubt)
+  if @penalty_of(least_damaged)?.damage == 0 { return least_damaged }
+  @first_of_cheapest(readings, :total_then_damage)
+}
+
+fn Puzzle.first_of_cheapest(self, readings: [List<Place>], order: Order) -> List<Place> {
+  weight = @weight()
   best = readings.min_by(places => {
     penalty = @penalty_of(places) else panic("a reading breaks no rule")
-    (penalty.damage, penalty.doubt)
+    match order {
+      :damage_then_doubt => (penalty.damage, penalty.doubt)
+      :total_then_damage => (penalty.damage * weight + penalty.doubt, penalty.damage)
+    }
   })
 
   best else panic("skipping every value is always allowed")
+}
+
+// The highest doubt that any column gives to any letter of the list, and at least 1.
+fn Puzzle.weight(self) -> Int {
+  doubts = @letters.flat_map(letter => @columns.filter_map(column => look_up(letter, column)))
+  max(1, Int(doubts.max() else 0))
 }
 
 fn last_field(places: [Place]) -> Int? {

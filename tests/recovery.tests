@@ -1,6 +1,6 @@
 // Damages a table whose right reading is known. The claims only say that the cheapest reading is
 // returned, so these check when that's also the right one.
-import regroup { Damage, Field, Gap }
+import regroup { Damage, Doubt, Field, Gap, Reading }
 
 type Width = Int where 2 <= it <= 8
 type Column = Int where 0 <= it < 8
@@ -15,14 +15,20 @@ fn is_in_column(cell: Int, column: Int, width: Width) -> Bool {
 
 const junk = -1
 
-// Every other row is left whole. If two neighbors both lost a cell, they could pass for one row.
-test "if the tests tell the columns apart, each fault is found where it happened" (
-  width: Width,
-  mishaps: List<Mishap>,
-) {
+// Accepts any cell of the table, but has a doubt about one from another column.
+fn doubt_in_column(cell: Int, column: Int, width: Width, doubt: Doubt) -> Doubt? {
+  if cell == junk { none } else if is_in_column(cell, column, width) { 0 } else { doubt }
+}
+
+// A damaged list, with the records and the reports that its reading should have.
+data Table { values: List<Int>, rows: List<List<Int>>, damage: List<Damage<Int>> }
+
+// Each damaged row has `whole_rows` undamaged ones on either side.
+fn damaged_table(width: Width, mishaps: [Mishap], whole_rows: Size) -> Table {
   var values = List<Int>(), rows = List<List<Int>>(), damage = List<Damage<Int>>()
-  for row in 0..=2 * mishaps.size {
-    mishap = if row % 2 == 1 { mishaps.get(row / 2) } else { none }
+  period = whole_rows + 1
+  for row in 0..period * mishaps.size + whole_rows {
+    mishap = if row % period == whole_rows { mishaps.get(row / period) } else { none }
     rows.push([])
     for column in 0..width {
       cell = row * width + column
@@ -46,8 +52,42 @@ test "if the tests tell the columns apart, each fault is found where it happened
     }
   }
 
+  Table { values, rows, damage }
+}
+
+fn rows_of(reading: Reading<Int, Int>) -> List<List<Int>> {
+  reading.records.map(record => record.cells.map(cell => cell.value))
+}
+
+// Every other row is left whole. If two neighbors both lost a cell, they could pass for one row.
+test "if the tests tell the columns apart, each fault is found where it happened" (
+  width: Width,
+  mishaps: List<Mishap>,
+) {
+  table = damaged_table(width, mishaps, whole_rows: 1)
   fields = List.filled_by(width, column => Field.new(column, is_in_column(_, column, width)))
-  reading = regroup.read(values, fields)
-  expect reading.records.map(record => record.cells.map(cell => cell.value)) == rows
-  expect reading.damage == damage
+  reading = regroup.read(table.values, fields)
+  expect rows_of(reading) == table.rows
+  expect reading.damage == table.damage
+}
+
+type SomeDoubt = Doubt where it >= 1
+
+// Three whole rows have at least six cells, so shifting them costs more than two faults do.
+test "so it is if they only doubt each other's values, unless the faults cancel out" (
+  width: Width,
+  mishaps: List<Mishap>,
+  doubt: SomeDoubt,
+) {
+  table = damaged_table(width, mishaps, whole_rows: 3)
+  fields =
+    List.filled_by(width, column => Field.graded(column, doubt_in_column(_, column, width, doubt)))
+  reading = regroup.read(table.values, fields)
+  if table.values.size % width == 0 and not table.values.has(junk) {
+    expect rows_of(reading) == table.values.chunks(width).map(row => copy row)
+    expect reading.damage.is_empty()
+  } else {
+    expect rows_of(reading) == table.rows
+    expect reading.damage == table.damage
+  }
 }
