@@ -3,7 +3,7 @@
 
 pub module
 
-part damage, faults, field, penalty, reading, rules, search
+part damage, doubts, faults, field, penalty, reading, rules, search
 part proofs/choices, proofs/least, proofs/reports, proofs/ties
 
 // Returns the reading of the whole list that has the lowest penalty. There always is one, since any

@@ -52,6 +52,7 @@ fn cheapest_assignment<Name, Value: Equal>(
     }
   }
 
+  doubts = run_tests(values, fields)
   closing = closing_damage(fields, costs)
   var totals = closing.map(damage => Penalty { damage })
   var choices = List.filled(values.size, List<Choice>())
@@ -62,7 +63,7 @@ fn cheapest_assignment<Name, Value: Equal>(
       are_best(values, fields, costs, done, choices[done])
     }
 
-    stage = best_stage(values, fields, costs, position, closing, totals)
+    stage = best_stage(values, fields, costs, position, doubts[position], closing, totals)
     choices[position] = take stage.choices
     totals = take stage.totals
   }
@@ -135,16 +136,18 @@ fn best_stage<Name, Value: Equal>(
   fields: [Field<Name, Value>],
   costs: Costs,
   position: Size,
+  doubts: [Doubt?],
   closing: [Int],
   later: [Penalty],
 ) -> Stage {
   proved require position < values.size <= max_size and fields.size <= max_size
+  proved require is_row_of(values[position], fields, doubts)
   proved require are_endings(fields, costs, closing)
   proved require are_least(values, fields, costs, position + 1, later)
   claim are_least(values, fields, costs, position, result.totals)
   claim are_best(values, fields, costs, position, result.choices)
 
-  filled = filled_totals(values[position], fields, later)
+  filled = filled_totals(doubts, later)
   prove every field in 0..fields.size {
     maybe_score(filled[field]) == least_filled(values, fields, costs, position, field)
   }
@@ -188,20 +191,16 @@ fn best_stage<Name, Value: Equal>(
 }
 
 // For each field that accepts a value, what that value and the rest cost if it goes there.
-fn filled_totals<Name, Value>(
-  value: Value,
-  fields: [Field<Name, Value>],
-  later: [Penalty],
-) -> List<Penalty?> {
-  proved require later.size == fields.size + 1
+fn filled_totals(doubts: [Doubt?], later: [Penalty]) -> List<Penalty?> {
+  proved require later.size == doubts.size + 1
   proved require every total in later { total.score().is_within(2 * max_size, max_size - 1) }
-  claim result.size == fields.size and every field in 0..fields.size {
-    is_filled_total(value, fields, later, field, result[field])
+  claim result.size == doubts.size and every field in 0..doubts.size {
+    is_filled_total(doubts[field], later[field + 1], result[field])
   }
 
-  var totals = List<Penalty?>.filled(fields.size, none)
-  for field in 0..fields.size {
-    totals[field] = run_test(fields[field], value).map(doubt => later[field + 1].plus(doubt: doubt))
+  var totals = List<Penalty?>.filled(doubts.size, none)
+  for field in 0..doubts.size {
+    totals[field] = doubts[field].map(doubt => later[field + 1].plus(doubt: doubt))
   }
 
   totals

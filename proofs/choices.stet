@@ -4,6 +4,20 @@ part of regroup
 
 spec fn maybe_score(total: Penalty?) -> Score? { (try total).score() }
 
+spec fn is_row_of<Name, Value>(value: Value, fields: [Field<Name, Value>], row: [Doubt?]) -> Bool {
+  row.size == fields.size
+    and every field in 0..fields.size { row[field] == doubt_in(value, fields, field) }
+}
+
+spec fn are_doubts_of<Name, Value>(
+  values: [Value],
+  fields: [Field<Name, Value>],
+  doubts: [List<Doubt?>],
+) -> Bool {
+  doubts.size == values.size
+    and every position in 0..values.size { is_row_of(values[position], fields, doubts[position]) }
+}
+
 spec fn are_endings<Name, Value>(
   fields: [Field<Name, Value>],
   costs: Costs,
@@ -26,16 +40,9 @@ spec fn are_least<Name, Value: Equal>(
   }
 }
 
-spec fn is_filled_total<Name, Value>(
-  value: Value,
-  fields: [Field<Name, Value>],
-  later: [Penalty],
-  field: Int,
-  total: Penalty?,
-) -> Bool {
-  doubt = doubt_in(value, fields, field) else return total is none
-  later.get(field + 1) is some(rest)
-    and maybe_score(total) == rest.score().plus(Score { damage: 0, doubt })
+spec fn is_filled_total(answer: Doubt?, rest: Penalty, total: Penalty?) -> Bool {
+  doubt = answer else return total is none
+  maybe_score(total) == rest.score().plus(Score { damage: 0, doubt })
 }
 
 // The items from `first` on each hold the cheaper of filling a field and passing it.
