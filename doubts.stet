@@ -1,5 +1,4 @@
-// Runs the fields' tests. They may be slow, so each runs once on each value, and the answers are
-// kept.
+// Runs the fields' tests. They may be slow, so each runs just once on each value.
 
 part of regroup
 
@@ -19,4 +18,16 @@ fn test_value<Name, Value>(value: Value, fields: [Field<Name, Value>]) -> List<D
   var row = List<Doubt?>.filled(fields.size, none)
   for field in 0..fields.size { row[field] = run_test(fields[field], value) }
   row
+}
+
+// The highest doubt that any field gives to any value, and at least 1.
+fn list_weight(doubts: [List<Doubt?>]) -> Weight {
+  var weight: Weight = 1
+  for row in doubts {
+    for answer in row {
+      if answer is some(doubt) and doubt > weight { weight = doubt }
+    }
+  }
+
+  weight
 }

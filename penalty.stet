@@ -16,8 +16,8 @@ pub data Costs {
   duplicate: Cost = 1,
 }
 
-// The total cost of a reading's damage, and the total doubt about the values that it places. Damage
-// is compared first, so no amount of doubt makes a clean reading lose to a damaged one.
+// The total cost of a reading's damage, and the total doubt about the values that it places.
+// Neither is weighted. `<` compares damage first, which isn't how `read` ranks damaged readings.
 pub data Penalty { damage: Int = 0, doubt: Int = 0 }
 
 Penalty is Ordered
@@ -26,8 +26,28 @@ Penalty is Ordered
 // costs. Reading a longer list would take hundreds of terabytes.
 const max_size = 1 << 45
 
+// How much doubt one unit of damage is worth.
+type Weight = Int where 1 <= it <= prohibitive_weight
+
+// This is more than all the doubts of the longest list, so at this weight the least damage wins.
+const prohibitive_weight = 65_536 * max_size
+
 fn Penalty.plus(self, damage: Int = 0, doubt: Int = 0) -> Penalty {
   proved require 0 <= @damage + damage <= Int.max_value() and 0 <= @doubt + doubt <= Int.max_value()
 
   Penalty { damage: @damage + damage, doubt: @doubt + doubt }
+}
+
+// The lower total wins, and then the lower damage. A total is damage * weight + doubt, which may
+// not fit in an Int, so this looks at the differences.
+fn Penalty.weighs_at_most(self, other: Penalty, weight: Weight) -> Bool {
+  proved require @damage >= 0 and @doubt >= 0 and other.damage >= 0 and other.doubt >= 0
+  claim result == @score().weighs_at_most(other.score(), weight)
+
+  added_damage = @damage - other.damage
+  saved_doubt = other.doubt - @doubt
+
+  // If this doesn't fit either, no difference in doubt can make up for it.
+  weighted = added_damage.checked_mul(weight) else return added_damage < 0
+  if weighted != saved_doubt { weighted < saved_doubt } else { added_damage <= 0 }
 }

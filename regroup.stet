@@ -3,11 +3,13 @@
 
 pub module
 
-part damage, doubts, faults, field, penalty, reading, rules, search
+part clean, damage, doubts, faults, field, penalty, reading, rules, search
 part proofs/choices, proofs/least, proofs/reports, proofs/ties
 
-// Returns the reading of the whole list that has the lowest penalty. There always is one, since any
-// value can be skipped. Each field's test is called once on each value.
+// Returns the clean reading with the least doubt. If none is clean, it returns the reading with the
+// lowest total, which is its damage times the list's weight, plus its doubt. The weight is the
+// highest doubt that any field gives to any value, and at least 1. There always is a reading, since
+// any value can be skipped. Each field's test is called once on each value.
 pub fn read<Name: Copy, Value: Copy + Equal>(
   values: [Value],
   fields: [Field<Name, Value>],
@@ -72,7 +74,7 @@ pub fn read<Name: Copy, Value: Copy + Equal>(
   }
 
   if max(values.size, fields.size) > max_size { panic("the penalty might not fit in an Int") }
-  Assignment { places, penalty } = cheapest_assignment(values, fields, costs)
+  Assignment { places, penalty } = best_assignment(values, fields, costs)
   records = gather_records(values, fields, places)
   skipped = gather_skipped(values, places)
   damage = find_damage(values, fields, places)

@@ -23,7 +23,18 @@ test "a field takes exactly one value unless it says otherwise" {
   expect age.optional().repeatable() == age.repeatable().optional()
 }
 
-test "the least damage outweighs any doubt" (doubt: Size) {
+test "`<` on penalties compares damage first" (doubt: Size) {
   expect Penalty { doubt } < Penalty { damage: 1 }
   expect Penalty { damage: 1, doubt } < Penalty { damage: 1, doubt }.plus(doubt: 1)
+}
+
+test "penalties are weighed exactly, even if their totals don't fit in an Int" (
+  a: (Size, Size),
+  b: (Size, Size),
+  weight: Weight,
+) {
+  expect Penalty { damage: a.0, doubt: a.1 }.weighs_at_most(
+    Penalty { damage: b.0, doubt: b.1 },
+    weight,
+  ) == ((i128(a.0) * weight + a.1, a.0) <= (i128(b.0) * weight + b.1, b.0))
 }

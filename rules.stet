@@ -16,13 +16,19 @@ pub spec fn Score.is_at_most(self, other: Score) -> Bool {
 
 pub spec fn Score.total(self, weight: Int) -> Int { @damage * weight + @doubt }
 
-// A clean reading beats a damaged one, and doubt decides between two clean ones. Between two
-// damaged ones the lower total wins, and then the lower damage.
+// The lower total wins, and then the lower damage.
+pub spec fn Score.weighs_at_most(self, other: Score, weight: Int) -> Bool {
+  @total(weight) < other.total(weight)
+    or (@total(weight) == other.total(weight) and @damage <= other.damage)
+}
+
+// A clean reading beats a damaged one, so the weight only counts if both are damaged.
 pub spec fn Score.is_as_good_as(self, other: Score, weight: Int) -> Bool {
-  if @damage == 0 { return other.damage > 0 or @doubt <= other.doubt }
-  other.damage > 0
-    and (@total(weight) < other.total(weight)
-      or (@total(weight) == other.total(weight) and @damage <= other.damage))
+  if @damage == 0 or other.damage == 0 {
+    @is_at_most(other)
+  } else {
+    @weighs_at_most(other, weight)
+  }
 }
 
 // The highest doubt that any field gives to any value, and at least 1.

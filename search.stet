@@ -31,17 +31,34 @@ type Stage { choices: List<Choice>, totals: List<Penalty> }
 // and what it and the values after it then cost. There's no total if all those fields reject it.
 type Onward { is_stop: Bool, total: Penalty? }
 
-fn cheapest_assignment<Name, Value: Equal>(
+// A clean reading if there is one, and otherwise the cheapest at the list's weight.
+fn best_assignment<Name, Value: Equal>(
   values: [Value],
   fields: [Field<Name, Value>],
   costs: Costs,
 ) -> Assignment {
   proved require values.size <= max_size and fields.size <= max_size
+
+  doubts = run_tests(values, fields)
+  is_clean = has_clean_reading(values, fields, costs, doubts)
+  weight = if is_clean { prohibitive_weight } else { list_weight(doubts) }
+  cheapest_assignment(values, fields, costs, weight, doubts)
+}
+
+fn cheapest_assignment<Name, Value: Equal>(
+  values: [Value],
+  fields: [Field<Name, Value>],
+  costs: Costs,
+  weight: Weight,
+  take doubts: List<List<Doubt?>>,
+) -> Assignment {
+  proved require values.size <= max_size and fields.size <= max_size
+  proved require are_doubts_of(values, fields, doubts)
   claim is_allowed(values, fields, result.places)
   claim result.penalty.score() == score_of(values, fields, costs, result.places)
   claim every other: List<Place> {
     if is_allowed(values, fields, other) {
-      result.penalty.score().is_at_most(score_of(values, fields, costs, other))
+      result.penalty.score().weighs_at_most(score_of(values, fields, costs, other), weight)
     }
   }
 
@@ -52,45 +69,46 @@ fn cheapest_assignment<Name, Value: Equal>(
     }
   }
 
-  doubts = run_tests(values, fields)
   closing = closing_damage(fields, costs)
   var totals = closing.map(damage => Penalty { damage })
   var choices = List.filled(values.size, List<Choice>())
   for position in reverse 0..values.size {
     // The totals are the lowest for the values that are done, and their choices achieve them.
-    invariant are_least(values, fields, costs, position, totals)
+    invariant are_least(values, fields, costs, weight, position, totals)
     invariant choices.size == values.size and every done in position..values.size {
-      are_best(values, fields, costs, done, choices[done])
+      are_best(values, fields, costs, weight, done, choices[done])
     }
 
-    stage = best_stage(values, fields, costs, position, doubts[position], closing, totals)
+    // Each row is dropped once it's used, so that the choices can have its memory.
+    row = doubts.remove(position)
+    stage = best_stage(values, fields, costs, weight, position, row, closing, totals)
     choices[position] = take stage.choices
     totals = take stage.totals
   }
 
   prove every other: List<Place> {
     if is_allowed(values, fields, other) {
-      totals[0].score().is_at_most(score_of(values, fields, costs, other))
+      totals[0].score().weighs_at_most(score_of(values, fields, costs, other), weight)
     }
   } by {
-    no_reading_is_cheaper(values, fields, costs, other, values.size)
+    no_reading_is_cheaper(values, fields, costs, weight, other, values.size)
   }
 
   prove every position in 0..values.size {
     every passed in 0..=fields.size { can_follow(choices[position], passed) }
   } by {
-    best_move_can_be_followed(values, fields, costs, position, choices[position], passed)
+    best_move_can_be_followed(values, fields, costs, weight, position, choices[position], passed)
   }
 
   places = follow(choices)
-  proof best_choices_cost_least(values, fields, costs, choices, places, values.size)
+  proof best_choices_cost_least(values, fields, costs, weight, choices, places, values.size)
   prove every other: List<Place> {
     if is_allowed(values, fields, other)
         and score_of(values, fields, costs, other) == totals[0].score() {
       wins_tie(places, other)
     }
   } by {
-    best_choices_win_ties(values, fields, costs, choices, places, other)
+    best_choices_win_ties(values, fields, costs, weight, choices, places, other)
   }
 
   Assignment { places, penalty: totals[0] }
@@ -135,6 +153,7 @@ fn best_stage<Name, Value: Equal>(
   values: [Value],
   fields: [Field<Name, Value>],
   costs: Costs,
+  weight: Weight,
   position: Size,
   doubts: [Doubt?],
   closing: [Int],
@@ -143,20 +162,20 @@ fn best_stage<Name, Value: Equal>(
   proved require position < values.size <= max_size and fields.size <= max_size
   proved require is_row_of(values[position], fields, doubts)
   proved require are_endings(fields, costs, closing)
-  proved require are_least(values, fields, costs, position + 1, later)
-  claim are_least(values, fields, costs, position, result.totals)
-  claim are_best(values, fields, costs, position, result.choices)
+  proved require are_least(values, fields, costs, weight, position + 1, later)
+  claim are_least(values, fields, costs, weight, position, result.totals)
+  claim are_best(values, fields, costs, weight, position, result.choices)
 
   filled = filled_totals(doubts, later)
   prove every field in 0..fields.size {
-    maybe_score(filled[field]) == least_filled(values, fields, costs, position, field)
+    maybe_score(filled[field]) == least_filled(values, fields, costs, weight, position, field)
   }
 
-  onward = best_onward(fields, costs, filled)
+  onward = best_onward(fields, costs, weight, filled)
   prove every field in 0..fields.size + 1 {
-    maybe_score(onward[field].total) == least_onward(values, fields, costs, position, field)
+    maybe_score(onward[field].total) == least_onward(values, fields, costs, weight, position, field)
   } by {
-    onward_matches(values, fields, costs, position, filled, onward, field)
+    onward_matches(values, fields, costs, weight, position, filled, onward, field)
   }
 
   skip_cost = if is_duplicate(values, position) { costs.duplicate } else { costs.stray }
@@ -167,8 +186,8 @@ fn best_stage<Name, Value: Equal>(
   for passed in 0..later.size {
     invariant stage.choices.size == passed and stage.totals.size == passed
     invariant every done in 0..passed {
-      is_best_move(values, fields, costs, position, done, stage.choices[done].move)
-        and is_best_stop(values, fields, costs, position, done, stage.choices[done].is_stop)
+      is_best_move(values, fields, costs, weight, position, done, stage.choices[done].move)
+        and is_best_stop(values, fields, costs, weight, position, done, stage.choices[done].is_stop)
     }
 
     (move, total) = best_move(
@@ -180,9 +199,10 @@ fn best_stage<Name, Value: Equal>(
       advance: if passed > 0 { onward[passed].total } else { none },
       start: onward[0].total.map(rest => rest.plus(damage: closing[passed])),
       skip: later[passed].plus(damage: skip_cost),
+      weight,
     )
 
-    prove total.score() == least(values, fields, costs, position, passed)
+    prove total.score() == least(values, fields, costs, weight, position, passed)
     stage.choices.push(Choice { move, is_stop: onward[passed].is_stop })
     stage.totals.push(total)
   }
@@ -210,6 +230,7 @@ fn filled_totals(doubts: [Doubt?], later: [Penalty]) -> List<Penalty?> {
 fn best_onward<Name, Value>(
   fields: [Field<Name, Value>],
   costs: Costs,
+  weight: Weight,
   filled: [Penalty?],
 ) -> List<Onward> {
   proved require filled.size == fields.size <= max_size
@@ -217,17 +238,17 @@ fn best_onward<Name, Value>(
     if total is some(each) { each.score().is_within(2 * max_size, max_size) }
   }
 
-  claim are_onward(fields, costs, filled, result, 0)
+  claim are_onward(fields, costs, weight, filled, result, 0)
 
   var onward = List.filled(fields.size + 1, Onward { is_stop: false, total: none })
   for field in reverse 0..fields.size {
-    invariant are_onward(fields, costs, filled, onward, field)
+    invariant are_onward(fields, costs, weight, filled, onward, field)
     invariant if onward[field].total is some(total) {
       total.score().is_within(2 * max_size + fields.size - field, max_size)
     }
 
     beyond = onward[field + 1].total.map(rest => rest.plus(absence_cost(fields[field], costs)))
-    is_stop = filled[field] is some(total) and is_no_worse(total, beyond)
+    is_stop = filled[field] is some(total) and is_no_worse(total, beyond, weight)
     onward[field] = Onward { is_stop, total: if is_stop { filled[field] } else { beyond } }
   }
 
@@ -240,11 +261,12 @@ fn best_move(
   advance: Penalty?,
   start: Penalty?,
   skip: Penalty,
+  weight: Weight,
 ) -> (Move, Penalty) {
   var best = (Move.skip, skip)
-  if start is some(total) and total <= best.1 { best = (:start, total) }
-  if advance is some(total) and total <= best.1 { best = (:advance, total) }
-  if repeat is some(total) and total <= best.1 { best = (:repeat, total) }
+  if start is some(total) and total.weighs_at_most(best.1, weight) { best = (:start, total) }
+  if advance is some(total) and total.weighs_at_most(best.1, weight) { best = (:advance, total) }
+  if repeat is some(total) and total.weighs_at_most(best.1, weight) { best = (:repeat, total) }
   best
 }
 
@@ -271,8 +293,8 @@ fn next_stop(choices: [Choice], first: Size) -> Size {
   never  // A move is only chosen if it leads to a field.
 }
 
-fn is_no_worse(total: Penalty, other: Penalty?) -> Bool {
-  if other is some(rival) { total <= rival } else { true }
+fn is_no_worse(total: Penalty, other: Penalty?, weight: Weight) -> Bool {
+  if other is some(rival) { total.weighs_at_most(rival, weight) } else { true }
 }
 
 fn absence_cost<Name, Value>(field: Field<Name, Value>, costs: Costs) -> Int {

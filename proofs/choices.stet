@@ -32,11 +32,12 @@ spec fn are_least<Name, Value: Equal>(
   values: [Value],
   fields: [Field<Name, Value>],
   costs: Costs,
+  weight: Weight,
   position: Int,
   totals: [Penalty],
 ) -> Bool {
   totals.size == fields.size + 1 and every passed in 0..totals.size {
-    totals[passed].score() == least(values, fields, costs, position, passed)
+    totals[passed].score() == least(values, fields, costs, weight, position, passed)
   }
 }
 
@@ -49,6 +50,7 @@ spec fn is_filled_total(answer: Doubt?, rest: Penalty, total: Penalty?) -> Bool 
 spec fn are_onward<Name, Value>(
   fields: [Field<Name, Value>],
   costs: Costs,
+  weight: Weight,
   filled: [Penalty?],
   onward: [Onward],
   first: Int,
@@ -60,11 +62,11 @@ spec fn are_onward<Name, Value>(
     and every field in first..fields.size {
       here = maybe_score(filled[field])
       beyond = passing(fields[field], costs, maybe_score(onward[field + 1].total))
-      maybe_score(onward[field].total) == either(here, beyond)
+      maybe_score(onward[field].total) == either(here, beyond, weight)
         and if onward[field].is_stop {
-          here is not none and either(here, beyond) == here
+          here is not none and either(here, beyond, weight) == here
         } else {
-          either(here, beyond) == beyond and (here is none or here != beyond)
+          either(here, beyond, weight) == beyond and (here is none or here != beyond)
         }
     }
 }
@@ -73,21 +75,23 @@ proof fn onward_matches<Name, Value: Equal>(
   values: [Value],
   fields: [Field<Name, Value>],
   costs: Costs,
+  weight: Weight,
   position: Int,
   filled: [Penalty?],
   onward: [Onward],
   first: Int,
 ) {
-  require are_onward(fields, costs, filled, onward, 0), 0 <= first <= fields.size
+  require are_onward(fields, costs, weight, filled, onward, 0), 0 <= first <= fields.size
   require every field in 0..fields.size {
-    maybe_score(filled[field]) == least_filled(values, fields, costs, position, field)
+    maybe_score(filled[field]) == least_filled(values, fields, costs, weight, position, field)
   }
 
-  claim maybe_score(onward[first].total) == least_onward(values, fields, costs, position, first)
+  claim maybe_score(onward[first].total)
+    == least_onward(values, fields, costs, weight, position, first)
   decreases fields.size - first
 
   if first < fields.size {
-    onward_matches(values, fields, costs, position, filled, onward, first + 1)
+    onward_matches(values, fields, costs, weight, position, filled, onward, first + 1)
   }
 }
 
@@ -95,12 +99,13 @@ spec fn are_best<Name, Value: Equal>(
   values: [Value],
   fields: [Field<Name, Value>],
   costs: Costs,
+  weight: Weight,
   position: Int,
   row: [Choice],
 ) -> Bool {
   row.size == fields.size + 1 and every passed in 0..row.size {
-    is_best_move(values, fields, costs, position, passed, row[passed].move)
-      and is_best_stop(values, fields, costs, position, passed, row[passed].is_stop)
+    is_best_move(values, fields, costs, weight, position, passed, row[passed].move)
+      and is_best_stop(values, fields, costs, weight, position, passed, row[passed].is_stop)
   }
 }
 
@@ -109,23 +114,24 @@ spec fn is_best_move<Name, Value: Equal>(
   values: [Value],
   fields: [Field<Name, Value>],
   costs: Costs,
+  weight: Weight,
   position: Int,
   passed: Int,
   move: Move,
 ) -> Bool {
-  best = least(values, fields, costs, position, passed)
+  best = least(values, fields, costs, weight, position, passed)
   can_repeat = 0 < passed <= fields.size
     and fields[passed - 1].is_repeatable
-    and least_filled(values, fields, costs, position, passed - 1) == best
-  can_advance = passed > 0 and least_onward(values, fields, costs, position, passed) == best
-  can_start = least_onward(values, fields, costs, position, 0) is some(start)
+    and least_filled(values, fields, costs, weight, position, passed - 1) == best
+  can_advance = passed > 0 and least_onward(values, fields, costs, weight, position, passed) == best
+  can_start = least_onward(values, fields, costs, weight, position, 0) is some(start)
     and ending_score(fields, costs, passed).plus(start) == best
 
   0 <= position < values.size and match move {
     :repeat => can_repeat
     :advance => can_advance and not can_repeat
     :start => can_start and not (can_repeat or can_advance)
-    :skip => least_via(values, fields, costs, position, passed, :skipped) == best
+    :skip => least_via(values, fields, costs, weight, position, passed, :skipped) == best
       and not (can_repeat or can_advance or can_start)
   }
 }
@@ -134,17 +140,21 @@ spec fn is_best_stop<Name, Value: Equal>(
   values: [Value],
   fields: [Field<Name, Value>],
   costs: Costs,
+  weight: Weight,
   position: Int,
   field: Int,
   is_stop: Bool,
 ) -> Bool {
   if not (0 <= field < fields.size) { return not is_stop }
-  best = least_onward(values, fields, costs, position, field)
+  best = least_onward(values, fields, costs, weight, position, field)
   if is_stop {
-    best is not none and best == least_filled(values, fields, costs, position, field)
+    best is not none and best == least_filled(values, fields, costs, weight, position, field)
   } else {
-    best == passing(fields[field], costs, least_onward(values, fields, costs, position, field + 1))
-      and (best is none or best != least_filled(values, fields, costs, position, field))
+    best == passing(
+      fields[field],
+      costs,
+      least_onward(values, fields, costs, weight, position, field + 1),
+    ) and (best is none or best != least_filled(values, fields, costs, weight, position, field))
   }
 }
 
@@ -172,16 +182,20 @@ proof fn onward_has_stop<Name, Value: Equal>(
   values: [Value],
   fields: [Field<Name, Value>],
   costs: Costs,
+  weight: Weight,
   position: Int,
   row: [Choice],
   first: Int,
 ) {
-  require are_best(values, fields, costs, position, row), 0 <= first <= fields.size
-  claim if least_onward(values, fields, costs, position, first) is not none { has_stop(row, first) }
+  require are_best(values, fields, costs, weight, position, row), 0 <= first <= fields.size
+  claim if least_onward(values, fields, costs, weight, position, first) is not none {
+    has_stop(row, first)
+  }
+
   decreases fields.size - first
 
   if first < fields.size {
-    onward_has_stop(values, fields, costs, position, row, first + 1)
+    onward_has_stop(values, fields, costs, weight, position, row, first + 1)
   }
 }
 
@@ -189,15 +203,16 @@ proof fn best_move_can_be_followed<Name, Value: Equal>(
   values: [Value],
   fields: [Field<Name, Value>],
   costs: Costs,
+  weight: Weight,
   position: Int,
   row: [Choice],
   passed: Int,
 ) {
-  require are_best(values, fields, costs, position, row), 0 <= passed <= fields.size
+  require are_best(values, fields, costs, weight, position, row), 0 <= passed <= fields.size
   claim can_follow(row, passed)
 
-  onward_has_stop(values, fields, costs, position, row, 0)
-  onward_has_stop(values, fields, costs, position, row, passed)
+  onward_has_stop(values, fields, costs, weight, position, row, 0)
+  onward_has_stop(values, fields, costs, weight, position, row, passed)
 }
 
 spec fn is_chosen(row: [Choice], passed: Int, place: Place) -> Bool {
@@ -219,19 +234,20 @@ proof fn next_stop_costs_least<Name, Value: Equal>(
   values: [Value],
   fields: [Field<Name, Value>],
   costs: Costs,
+  weight: Weight,
   position: Int,
   row: [Choice],
   first: Int,
   stop: Int,
 ) {
-  require are_best(values, fields, costs, position, row), is_next_stop(row, first, stop)
-  claim least_filled(values, fields, costs, position, stop) is some(filled)
-    and least_onward(values, fields, costs, position, first)
+  require are_best(values, fields, costs, weight, position, row), is_next_stop(row, first, stop)
+  claim least_filled(values, fields, costs, weight, position, stop) is some(filled)
+    and least_onward(values, fields, costs, weight, position, first)
       == filled.plus(Score { damage: gap_cost(fields, costs, first, stop), doubt: 0 })
   decreases stop - first
 
   if first < stop {
-    next_stop_costs_least(values, fields, costs, position, row, first + 1, stop)
+    next_stop_costs_least(values, fields, costs, weight, position, row, first + 1, stop)
   }
 }
 
@@ -239,23 +255,24 @@ proof fn best_choice_costs_least<Name, Value: Equal>(
   values: [Value],
   fields: [Field<Name, Value>],
   costs: Costs,
+  weight: Weight,
   position: Int,
   row: [Choice],
   passed: Int,
   place: Place,
 ) {
   require 0 <= position < values.size
-  require are_best(values, fields, costs, position, row), is_chosen(row, passed, place)
+  require are_best(values, fields, costs, weight, position, row), is_chosen(row, passed, place)
   claim may_go(values[position], fields, passed, place)
-  claim least_via(values, fields, costs, position, passed, place)
-    == least(values, fields, costs, position, passed)
+  claim least_via(values, fields, costs, weight, position, passed, place)
+    == least(values, fields, costs, weight, position, passed)
 
   if place is :starts(field) {
-    next_stop_costs_least(values, fields, costs, position, row, 0, field)
+    next_stop_costs_least(values, fields, costs, weight, position, row, 0, field)
   }
 
   if place is :joins(field) and field >= passed {
-    next_stop_costs_least(values, fields, costs, position, row, passed, field)
+    next_stop_costs_least(values, fields, costs, weight, position, row, passed, field)
   }
 }
 
@@ -264,6 +281,7 @@ proof fn best_choices_cost_least<Name, Value: Equal>(
   values: [Value],
   fields: [Field<Name, Value>],
   costs: Costs,
+  weight: Weight,
   choices: [List<Choice>],
   places: [Place],
   count: Int,
@@ -271,22 +289,31 @@ proof fn best_choices_cost_least<Name, Value: Equal>(
   require 0 <= count <= values.size, choices.size == values.size, places.size == values.size
   require follows(choices, places)
   require every position in 0..values.size {
-    are_best(values, fields, costs, position, choices[position])
+    are_best(values, fields, costs, weight, position, choices[position])
   }
 
   claim every position in 0..count {
     may_go(values[position], fields, passed_before(places, position), places[position])
   }
 
-  claim least(values, fields, costs, 0, 0)
+  claim least(values, fields, costs, weight, 0, 0)
     == score_before(values, fields, costs, places, count)
-      .plus(least(values, fields, costs, count, passed_before(places, count)))
+      .plus(least(values, fields, costs, weight, count, passed_before(places, count)))
   decreases count
 
   if count > 0 {
     last = count - 1
     passed = passed_before(places, last)
-    best_choices_cost_least(values, fields, costs, choices, places, last)
-    best_choice_costs_least(values, fields, costs, last, choices[last], passed, places[last])
+    best_choices_cost_least(values, fields, costs, weight, choices, places, last)
+    best_choice_costs_least(
+      values,
+      fields,
+      costs,
+      weight,
+      last,
+      choices[last],
+      passed,
+      places[last],
+    )
   }
 }

@@ -7,6 +7,7 @@ spec fn least<Name, Value: Equal>(
   values: [Value],
   fields: [Field<Name, Value>],
   costs: Costs,
+  weight: Weight,
   position: Int,
   passed: Int,
 ) -> Score {
@@ -19,20 +20,20 @@ spec fn least<Name, Value: Equal>(
   ending = ending_score(fields, costs, passed)
   if not (0 <= position < values.size) { return ending }
   var best = step_score(values, fields, costs, position, passed, :skipped)
-    .plus(least(values, fields, costs, position + 1, passed))
+    .plus(least(values, fields, costs, weight, position + 1, passed))
 
-  if least_onward(values, fields, costs, position, 0) is some(start) {
-    best = lesser(ending.plus(start), best)
+  if least_onward(values, fields, costs, weight, position, 0) is some(start) {
+    best = lesser(ending.plus(start), best, weight)
   }
 
   if 0 < passed <= fields.size {
-    if least_onward(values, fields, costs, position, passed) is some(advance) {
-      best = lesser(advance, best)
+    if least_onward(values, fields, costs, weight, position, passed) is some(advance) {
+      best = lesser(advance, best, weight)
     }
 
     if fields[passed - 1].is_repeatable
-        and least_filled(values, fields, costs, position, passed - 1) is some(repeat) {
-      best = lesser(repeat, best)
+        and least_filled(values, fields, costs, weight, position, passed - 1) is some(repeat) {
+      best = lesser(repeat, best, weight)
     }
   }
 
@@ -44,6 +45,7 @@ spec fn least_onward<Name, Value: Equal>(
   values: [Value],
   fields: [Field<Name, Value>],
   costs: Costs,
+  weight: Weight,
   position: Int,
   field: Int,
 ) -> Score? {
@@ -55,8 +57,9 @@ spec fn least_onward<Name, Value: Equal>(
 
   if not (0 <= field < fields.size) { return none }
   either(
-    least_filled(values, fields, costs, position, field),
-    passing(fields[field], costs, least_onward(values, fields, costs, position, field + 1)),
+    least_filled(values, fields, costs, weight, position, field),
+    passing(fields[field], costs, least_onward(values, fields, costs, weight, position, field + 1)),
+    weight,
   )
 }
 
@@ -65,6 +68,7 @@ spec fn least_filled<Name, Value: Equal>(
   values: [Value],
   fields: [Field<Name, Value>],
   costs: Costs,
+  weight: Weight,
   position: Int,
   field: Int,
 ) -> Score? {
@@ -76,7 +80,7 @@ spec fn least_filled<Name, Value: Equal>(
 
   if not (0 <= position < values.size) { return none }
   doubt = try doubt_in(values[position], fields, field)
-  least(values, fields, costs, position + 1, field + 1).plus(Score { damage: 0, doubt })
+  least(values, fields, costs, weight, position + 1, field + 1).plus(Score { damage: 0, doubt })
 }
 
 // Whether a score is no more than so many faults and so many doubts could add up to.
@@ -84,13 +88,13 @@ spec fn Score.is_within(self, faults: Int, doubts: Int) -> Bool {
   0 <= @damage <= 65_535 * faults and 0 <= @doubt <= 65_535 * doubts
 }
 
-spec fn lesser(a: Score, b: Score) -> Score {
-  if a.is_at_most(b) { a } else { b }
+spec fn lesser(a: Score, b: Score, weight: Weight) -> Score {
+  if a.weighs_at_most(b, weight) { a } else { b }
 }
 
-spec fn either(a: Score?, b: Score?) -> Score? {
+spec fn either(a: Score?, b: Score?, weight: Weight) -> Score? {
   first = a else return b
-  if b is some(second) { lesser(first, second) } else { first }
+  if b is some(second) { lesser(first, second, weight) } else { first }
 }
 
 // Adds the cost of leaving a field empty.
@@ -103,23 +107,24 @@ proof fn onward_is_least<Name, Value: Equal>(
   values: [Value],
   fields: [Field<Name, Value>],
   costs: Costs,
+  weight: Weight,
   position: Int,
   first: Int,
   field: Int,
 ) {
   require 0 <= first <= field < fields.size
-  claim if least_filled(values, fields, costs, position, field) is some(filled) {
-    least_onward(values, fields, costs, position, first) is some(onward)
-      and onward.is_at_most(filled.plus(Score {
-        damage: gap_cost(fields, costs, first, field),
-        doubt: 0,
-      }))
+  claim if least_filled(values, fields, costs, weight, position, field) is some(filled) {
+    least_onward(values, fields, costs, weight, position, first) is some(onward)
+      and onward.weighs_at_most(
+        filled.plus(Score { damage: gap_cost(fields, costs, first, field), doubt: 0 }),
+        weight,
+      )
   }
 
   decreases field - first
 
   if first < field {
-    onward_is_least(values, fields, costs, position, first + 1, field)
+    onward_is_least(values, fields, costs, weight, position, first + 1, field)
   }
 }
 
@@ -128,6 +133,7 @@ spec fn least_via<Name, Value: Equal>(
   values: [Value],
   fields: [Field<Name, Value>],
   costs: Costs,
+  weight: Weight,
   position: Int,
   passed: Int,
   place: Place,
@@ -135,24 +141,28 @@ spec fn least_via<Name, Value: Equal>(
   require 0 <= position < values.size
 
   step_score(values, fields, costs, position, passed, place)
-    .plus(least(values, fields, costs, position + 1, passed_after(passed, place)))
+    .plus(least(values, fields, costs, weight, position + 1, passed_after(passed, place)))
 }
 
 proof fn no_place_is_cheaper<Name, Value: Equal>(
   values: [Value],
   fields: [Field<Name, Value>],
   costs: Costs,
+  weight: Weight,
   position: Int,
   passed: Int,
   place: Place,
 ) {
   require 0 <= position < values.size, may_go(values[position], fields, passed, place)
-  claim least(values, fields, costs, position, passed)
-    .is_at_most(least_via(values, fields, costs, position, passed, place))
+  claim least(values, fields, costs, weight, position, passed)
+    .weighs_at_most(least_via(values, fields, costs, weight, position, passed, place), weight)
 
-  if place is :starts(field) { onward_is_least(values, fields, costs, position, 0, field) }
+  if place is :starts(field) {
+    onward_is_least(values, fields, costs, weight, position, 0, field)
+  }
+
   if place is :joins(field) and field >= passed {
-    onward_is_least(values, fields, costs, position, passed, field)
+    onward_is_least(values, fields, costs, weight, position, passed, field)
   }
 }
 
@@ -161,19 +171,29 @@ proof fn no_reading_is_cheaper<Name, Value: Equal>(
   values: [Value],
   fields: [Field<Name, Value>],
   costs: Costs,
+  weight: Weight,
   places: [Place],
   position: Int,
 ) {
   require is_allowed(values, fields, places), 0 <= position <= values.size
-  claim least(values, fields, costs, 0, 0).is_at_most(
+  claim least(values, fields, costs, weight, 0, 0).weighs_at_most(
     score_before(values, fields, costs, places, position)
-      .plus(least(values, fields, costs, position, passed_before(places, position)))
+      .plus(least(values, fields, costs, weight, position, passed_before(places, position))),
+    weight,
   )
   decreases position
 
   if position > 0 {
     last = position - 1
-    no_reading_is_cheaper(values, fields, costs, places, last)
-    no_place_is_cheaper(values, fields, costs, last, passed_before(places, last), places[last])
+    no_reading_is_cheaper(values, fields, costs, weight, places, last)
+    no_place_is_cheaper(
+      values,
+      fields,
+      costs,
+      weight,
+      last,
+      passed_before(places, last),
+      places[last],
+    )
   }
 }

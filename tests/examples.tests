@@ -122,13 +122,9 @@ test "a clean reading wins, however badly its values fit" {
 }
 
 // Ann has lost her city, and Paris lives in Paris.
-test "cheaper damage wins, however badly the values then fit" {
-  words = "Ann Bo Rome Cy Lima Paris Paris"
-  expect records(words, homes()) == "name=Ann city=Bo; name=Rome city=Cy; name=Lima city=Paris"
-  expect regroup.read(words.words().list(), homes()).damage
-    == [Damage { position: 6, kind: :duplicate }]
-
-  expect records(words, homes(), Costs { missing: 1, stray: 1, duplicate: 1 })
+test "a better fit beats cheaper damage" {
+  costs = each(Costs {}, Costs { missing: 1, stray: 1, duplicate: 1 })
+  expect records("Ann Bo Rome Cy Lima Paris Paris", homes(), costs)
     == "name=Ann; name=Bo city=Rome; name=Cy city=Lima; name=Paris city=Paris"
 }
 
