@@ -166,64 +166,56 @@ fn best_stage<Name, Value: Equal>(
   claim are_least(values, fields, costs, weight, position, result.totals)
   claim are_best(values, fields, costs, weight, position, result.choices)
 
-  filled = filled_totals(doubts, later)
+  onward = best_onward(fields, costs, weight, doubts, later)
   prove every field in 0..fields.size {
-    maybe_score(filled[field]) == least_filled(values, fields, costs, weight, position, field)
+    filled_score(doubts[field], later[field + 1])
+      == least_filled(values, fields, costs, weight, position, field)
   }
 
-  onward = best_onward(fields, costs, weight, filled)
   prove every field in 0..fields.size + 1 {
     maybe_score(onward[field].total) == least_onward(values, fields, costs, weight, position, field)
   } by {
-    onward_matches(values, fields, costs, weight, position, filled, onward, field)
+    onward_matches(values, fields, costs, weight, position, doubts, later, onward, field)
   }
 
+  new_record = onward[0].total
   skip_cost = if is_duplicate(values, position) { costs.duplicate } else { costs.stray }
 
-  var stage = Stage { choices: [], totals: [] }
-  stage.choices.reserve(later.size)
-  stage.totals.reserve(later.size)
+  var choices = List.filled(later.size, Choice { move: :skip, is_stop: false })
+  var totals = List.filled(later.size, Penalty {})
   for passed in 0..later.size {
-    invariant stage.choices.size == passed and stage.totals.size == passed
+    invariant choices.size == later.size and totals.size == later.size
     invariant every done in 0..passed {
-      is_best_move(values, fields, costs, weight, position, done, stage.choices[done].move)
-        and is_best_stop(values, fields, costs, weight, position, done, stage.choices[done].is_stop)
+      is_best_move(values, fields, costs, weight, position, done, choices[done].move)
+        and is_best_stop(values, fields, costs, weight, position, done, choices[done].is_stop)
     }
 
     (move, total) = best_move(
       repeat: if passed > 0 and fields[passed - 1].is_repeatable {
-        filled[passed - 1]
+        filled_total(doubts[passed - 1], later[passed])
       } else {
         none
       },
       advance: if passed > 0 { onward[passed].total } else { none },
-      start: onward[0].total.map(rest => rest.plus(damage: closing[passed])),
+      start: new_record.map(rest => rest.plus(damage: closing[passed])),
       skip: later[passed].plus(damage: skip_cost),
       weight,
     )
 
     prove total.score() == least(values, fields, costs, weight, position, passed)
-    stage.choices.push(Choice { move, is_stop: onward[passed].is_stop })
-    stage.totals.push(total)
+    choices[passed] = Choice { move, is_stop: onward[passed].is_stop }
+    totals[passed] = total
   }
 
-  stage
+  Stage { choices, totals }
 }
 
-// For each field that accepts a value, what that value and the rest cost if it goes there.
-fn filled_totals(doubts: [Doubt?], later: [Penalty]) -> List<Penalty?> {
-  proved require later.size == doubts.size + 1
-  proved require every total in later { total.score().is_within(2 * max_size, max_size - 1) }
-  claim result.size == doubts.size and every field in 0..doubts.size {
-    is_filled_total(doubts[field], later[field + 1], result[field])
-  }
+// What a value and the rest cost if it goes in a field, or none if that field rejects it.
+fn filled_total(doubt: Doubt?, rest: Penalty) -> Penalty? {
+  proved require rest.score().is_within(2 * max_size, max_size - 1)
+  claim maybe_score(result) == filled_score(doubt, rest)
 
-  var totals = List<Penalty?>.filled(doubts.size, none)
-  for field in 0..doubts.size {
-    totals[field] = doubts[field].map(doubt => later[field + 1].plus(doubt: doubt))
-  }
-
-  totals
+  rest.plus(doubt: try doubt)
 }
 
 // Has an item for each field, and one for the end of the record. The earlier field wins a tie.
@@ -231,25 +223,24 @@ fn best_onward<Name, Value>(
   fields: [Field<Name, Value>],
   costs: Costs,
   weight: Weight,
-  filled: [Penalty?],
+  doubts: [Doubt?],
+  later: [Penalty],
 ) -> List<Onward> {
-  proved require filled.size == fields.size <= max_size
-  proved require every total in filled {
-    if total is some(each) { each.score().is_within(2 * max_size, max_size) }
-  }
-
-  claim are_onward(fields, costs, weight, filled, result, 0)
+  proved require doubts.size == fields.size <= max_size and later.size == fields.size + 1
+  proved require every total in later { total.score().is_within(2 * max_size, max_size - 1) }
+  claim are_onward(fields, costs, weight, doubts, later, result, 0)
 
   var onward = List.filled(fields.size + 1, Onward { is_stop: false, total: none })
   for field in reverse 0..fields.size {
-    invariant are_onward(fields, costs, weight, filled, onward, field)
+    invariant are_onward(fields, costs, weight, doubts, later, onward, field)
     invariant if onward[field].total is some(total) {
       total.score().is_within(2 * max_size + fields.size - field, max_size)
     }
 
+    filled = filled_total(doubts[field], later[field + 1])
     beyond = onward[field + 1].total.map(rest => rest.plus(absence_cost(fields[field], costs)))
-    is_stop = filled[field] is some(total) and is_no_worse(total, beyond, weight)
-    onward[field] = Onward { is_stop, total: if is_stop { filled[field] } else { beyond } }
+    is_stop = filled is some(total) and is_no_worse(total, beyond, weight)
+    onward[field] = Onward { is_stop, total: if is_stop { filled } else { beyond } }
   }
 
   onward

@@ -41,9 +41,8 @@ spec fn are_least<Name, Value: Equal>(
   }
 }
 
-spec fn is_filled_total(answer: Doubt?, rest: Penalty, total: Penalty?) -> Bool {
-  doubt = answer else return total is none
-  maybe_score(total) == rest.score().plus(Score { damage: 0, doubt })
+spec fn filled_score(doubt: Doubt?, rest: Penalty) -> Score? {
+  rest.score().plus(Score { damage: 0, doubt: try doubt })
 }
 
 // The items from `first` on each hold the cheaper of filling a field and passing it.
@@ -51,16 +50,18 @@ spec fn are_onward<Name, Value>(
   fields: [Field<Name, Value>],
   costs: Costs,
   weight: Weight,
-  filled: [Penalty?],
+  doubts: [Doubt?],
+  later: [Penalty],
   onward: [Onward],
   first: Int,
 ) -> Bool {
   first >= 0
-    and filled.size == fields.size
+    and doubts.size == fields.size
+    and later.size == fields.size + 1
     and onward.size == fields.size + 1
     and onward[fields.size] == Onward { is_stop: false, total: none }
     and every field in first..fields.size {
-      here = maybe_score(filled[field])
+      here = filled_score(doubts[field], later[field + 1])
       beyond = passing(fields[field], costs, maybe_score(onward[field + 1].total))
       maybe_score(onward[field].total) == either(here, beyond, weight)
         and if onward[field].is_stop {
@@ -77,13 +78,15 @@ proof fn onward_matches<Name, Value: Equal>(
   costs: Costs,
   weight: Weight,
   position: Int,
-  filled: [Penalty?],
+  doubts: [Doubt?],
+  later: [Penalty],
   onward: [Onward],
   first: Int,
 ) {
-  require are_onward(fields, costs, weight, filled, onward, 0), 0 <= first <= fields.size
+  require are_onward(fields, costs, weight, doubts, later, onward, 0), 0 <= first <= fields.size
   require every field in 0..fields.size {
-    maybe_score(filled[field]) == least_filled(values, fields, costs, weight, position, field)
+    filled_score(doubts[field], later[field + 1])
+      == least_filled(values, fields, costs, weight, position, field)
   }
 
   claim maybe_score(onward[first].total)
@@ -91,7 +94,7 @@ proof fn onward_matches<Name, Value: Equal>(
   decreases fields.size - first
 
   if first < fields.size {
-    onward_matches(values, fields, costs, weight, position, filled, onward, first + 1)
+    onward_matches(values, fields, costs, weight, position, doubts, later, onward, first + 1)
   }
 }
 
