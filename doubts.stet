@@ -21,10 +21,24 @@ fn test_value<Name, Value>(value: Value, fields: [Field<Name, Value>]) -> List<D
 }
 
 // The highest doubt that any field gives to any value, and at least 1.
-fn list_weight(doubts: [List<Doubt?>]) -> Weight {
+fn list_weight<Name, Value>(
+  values: [Value],
+  fields: [Field<Name, Value>],
+  doubts: [List<Doubt?>],
+) -> Weight {
+  proved require are_doubts_of(values, fields, doubts)
+  claim result == weight_of(values, fields)
+
   var weight: Weight = 1
-  for row in doubts {
-    for answer in row {
+  for position in 0..values.size {
+    invariant weight == weight_of(values[..position], fields)
+
+    for field, answer in doubts[position] {
+      invariant weight == max(
+        weight_of(values[..position], fields),
+        highest_doubt(values[position], fields, field),
+      )
+
       if answer is some(doubt) and doubt > weight { weight = doubt }
     }
   }

@@ -41,7 +41,7 @@ fn Penalty.plus(self, damage: Int = 0, doubt: Int = 0) -> Penalty {
 // The lower total wins, and then the lower damage. A total is damage * weight + doubt, which may
 // not fit in an Int, so this looks at the differences.
 fn Penalty.weighs_at_most(self, other: Penalty, weight: Weight) -> Bool {
-  proved require @damage >= 0 and @doubt >= 0 and other.damage >= 0 and other.doubt >= 0
+  proved require is_nonnegative(self), is_nonnegative(other)
   claim result == @score().weighs_at_most(other.score(), weight)
 
   added_damage = @damage - other.damage

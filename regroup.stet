@@ -4,7 +4,7 @@
 pub module
 
 part clean, damage, doubts, faults, field, penalty, reading, rules, search
-part proofs/choices, proofs/least, proofs/reports, proofs/ties
+part proofs/choices, proofs/clean, proofs/least, proofs/reports, proofs/ties
 
 // Returns the clean reading with the least doubt. If none is clean, it returns the reading with the
 // lowest total, which is its damage times the list's weight, plus its doubt. The weight is the

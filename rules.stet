@@ -224,6 +224,8 @@ spec fn score_before<Name, Value: Equal>(
   places: [Place],
   position: Int,
 ) -> Score {
+  claim result.damage >= 0 and 0 <= result.doubt <= 65_535 * max(position, 0)
+
   last = position - 1
   if not (0 <= last < min(places.size, values.size)) { return Score { damage: 0, doubt: 0 } }
   score_before(values, fields, costs, places, last)

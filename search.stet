@@ -38,10 +38,33 @@ fn best_assignment<Name, Value: Equal>(
   costs: Costs,
 ) -> Assignment {
   proved require values.size <= max_size and fields.size <= max_size
+  claim is_allowed(values, fields, result.places)
+  claim result.penalty.score() == score_of(values, fields, costs, result.places)
+  claim every other: List<Place> {
+    if is_allowed(values, fields, other) {
+      result.penalty.score()
+        .is_as_good_as(score_of(values, fields, costs, other), weight_of(values, fields))
+    }
+  }
+
+  claim every other: List<Place> {
+    if is_allowed(values, fields, other)
+        and score_of(values, fields, costs, other) == result.penalty.score() {
+      wins_tie(result.places, other)
+    }
+  }
 
   doubts = run_tests(values, fields)
   is_clean = has_clean_reading(values, fields, costs, doubts)
-  weight = if is_clean { prohibitive_weight } else { list_weight(doubts) }
+  prove every other: List<Place> {
+    if is_allowed(values, fields, other) and score_of(values, fields, costs, other).damage == 0 {
+      is_clean
+    }
+  } by {
+    no_reading_is_cheaper(values, fields, costs, prohibitive_weight, other, values.size)
+  }
+
+  weight = if is_clean { prohibitive_weight } else { list_weight(values, fields, doubts) }
   cheapest_assignment(values, fields, costs, weight, doubts)
 }
 
@@ -54,6 +77,7 @@ fn cheapest_assignment<Name, Value: Equal>(
 ) -> Assignment {
   proved require values.size <= max_size and fields.size <= max_size
   proved require are_doubts_of(values, fields, doubts)
+  claim result.penalty.score() == least(values, fields, costs, weight, 0, 0)
   claim is_allowed(values, fields, result.places)
   claim result.penalty.score() == score_of(values, fields, costs, result.places)
   claim every other: List<Place> {
@@ -75,6 +99,7 @@ fn cheapest_assignment<Name, Value: Equal>(
   for position in reverse 0..values.size {
     // The totals are the lowest for the values that are done, and their choices achieve them.
     invariant are_least(values, fields, costs, weight, position, totals)
+    invariant are_doubts_of(values[..position], fields, doubts)
     invariant choices.size == values.size and every done in position..values.size {
       are_best(values, fields, costs, weight, done, choices[done])
     }
@@ -254,6 +279,11 @@ fn best_move(
   skip: Penalty,
   weight: Weight,
 ) -> (Move, Penalty) {
+  proved require is_nonnegative(repeat),
+    is_nonnegative(advance),
+    is_nonnegative(start),
+    is_nonnegative(skip)
+
   var best = (Move.skip, skip)
   if start is some(total) and total.weighs_at_most(best.1, weight) { best = (:start, total) }
   if advance is some(total) and total.weighs_at_most(best.1, weight) { best = (:advance, total) }
@@ -285,6 +315,8 @@ fn next_stop(choices: [Choice], first: Size) -> Size {
 }
 
 fn is_no_worse(total: Penalty, other: Penalty?, weight: Weight) -> Bool {
+  proved require is_nonnegative(total), is_nonnegative(other)
+
   if other is some(rival) { total.weighs_at_most(rival, weight) } else { true }
 }
 

@@ -4,6 +4,10 @@ part of regroup
 
 spec fn maybe_score(total: Penalty?) -> Score? { (try total).score() }
 
+spec fn is_nonnegative(total: Penalty?) -> Bool {
+  if total is some(each) { each.damage >= 0 and each.doubt >= 0 } else { true }
+}
+
 spec fn is_row_of<Name, Value>(value: Value, fields: [Field<Name, Value>], row: [Doubt?]) -> Bool {
   row.size == fields.size
     and every field in 0..fields.size { row[field] == doubt_in(value, fields, field) }

@@ -11,16 +11,22 @@ spec fn least<Name, Value: Equal>(
   position: Int,
   passed: Int,
 ) -> Score {
-  claim result.is_within(
-    max(values.size - position, 0) + fields.size,
-    max(values.size - position, 0),
-  )
+  spec left = max(values.size - position, 0)
+  claim result.is_within(left + fields.size, left)
+  claim result.weighs_within(left + fields.size, weight)
+
   decreases (max(values.size - position, 0), fields.size + 2)
 
   ending = ending_score(fields, costs, passed)
-  if not (0 <= position < values.size) { return ending }
-  var best = step_score(values, fields, costs, position, passed, :skipped)
-    .plus(least(values, fields, costs, weight, position + 1, passed))
+  if not (0 <= position < values.size) {
+    // These steps keep the proof quick, since an importer repeats it for its own types.
+    proof damage_weighs_within(ending, max(values.size - position, 0) + fields.size, weight)
+    return ending
+  }
+
+  skip = step_score(values, fields, costs, position, passed, :skipped)
+  rest = least(values, fields, costs, weight, position + 1, passed)
+  var best = skip.plus(rest)
 
   if least_onward(values, fields, costs, weight, position, 0) is some(start) {
     best = lesser(ending.plus(start), best, weight)
@@ -37,6 +43,8 @@ spec fn least<Name, Value: Equal>(
     }
   }
 
+  // The best weighs no more than skipping does, and that limits its damage.
+  proof skipping_weighs_within(best, skip, rest, values.size - position + fields.size, weight)
   best
 }
 
@@ -88,6 +96,30 @@ spec fn Score.is_within(self, faults: Int, doubts: Int) -> Bool {
   0 <= @damage <= 65_535 * faults and 0 <= @doubt <= 65_535 * doubts
 }
 
+// Whether a score's total is no more than so many faults could add up to.
+spec fn Score.weighs_within(self, faults: Int, weight: Weight) -> Bool {
+  opaque
+
+  @total(weight) <= 65_535 * faults * weight
+}
+
+proof fn damage_weighs_within(score: Score, faults: Int, weight: Weight) {
+  require score.is_within(faults, 0)
+  claim score.weighs_within(faults, weight)
+}
+
+proof fn skipping_weighs_within(
+  best: Score,
+  skip: Score,
+  rest: Score,
+  faults: Int,
+  weight: Weight,
+) {
+  require skip.is_within(1, 0), rest.weighs_within(faults - 1, weight)
+  require best.doubt >= 0, best.total(weight) <= skip.plus(rest).total(weight)
+  claim best.weighs_within(faults, weight) and best.damage <= 65_535 * faults
+}
+
 spec fn lesser(a: Score, b: Score, weight: Weight) -> Score {
   if a.weighs_at_most(b, weight) { a } else { b }
 }
@@ -100,6 +132,32 @@ spec fn either(a: Score?, b: Score?, weight: Weight) -> Score? {
 // Adds the cost of leaving a field empty.
 spec fn passing<Name, Value>(field: Field<Name, Value>, costs: Costs, rest: Score?) -> Score? {
   (try rest).plus(Score { damage: if field.is_optional { 0 } else { costs.missing }, doubt: 0 })
+}
+
+proof fn adding_keeps_order(extra: Score, a: Score, b: Score, weight: Weight) {
+  claim extra.plus(a).weighs_at_most(extra.plus(b), weight) == a.weighs_at_most(b, weight)
+}
+
+proof fn order_is_antisymmetric(a: Score, b: Score, weight: Weight) {
+  claim (a.weighs_at_most(b, weight) and b.weighs_at_most(a, weight)) == (a == b)
+}
+
+proof fn passing_keeps_order<Name, Value>(
+  fields: [Field<Name, Value>],
+  costs: Costs,
+  weight: Weight,
+  first: Int,
+  field: Int,
+  next: Score,
+  filled: Score,
+) {
+  require 0 <= first < field < fields.size
+
+  spec near = filled.plus(Score { damage: gap_cost(fields, costs, first + 1, field), doubt: 0 })
+  spec far = filled.plus(Score { damage: gap_cost(fields, costs, first, field), doubt: 0 })
+  claim passing(fields[first], costs, next) is some(beyond)
+    and beyond.weighs_at_most(far, weight) == next.weighs_at_most(near, weight)
+    and far.weighs_at_most(beyond, weight) == near.weighs_at_most(next, weight)
 }
 
 // Leaving out fields to reach a later one is among the ways that `least_onward` tries.
@@ -125,6 +183,12 @@ proof fn onward_is_least<Name, Value: Equal>(
 
   if first < field {
     onward_is_least(values, fields, costs, weight, position, first + 1, field)
+
+    // Passing one more field adds the same to both sides. The proof is slow to find without this.
+    if least_onward(values, fields, costs, weight, position, first + 1) is some(next)
+        and least_filled(values, fields, costs, weight, position, field) is some(filled) {
+      passing_keeps_order(fields, costs, weight, first, field, next, filled)
+    }
   }
 }
 
@@ -144,6 +208,37 @@ spec fn least_via<Name, Value: Equal>(
     .plus(least(values, fields, costs, weight, position + 1, passed_after(passed, place)))
 }
 
+// The cheapest way to start a record costs at least `least`, and at most what a given way does.
+proof fn start_is_between<Name, Value: Equal>(
+  values: [Value],
+  fields: [Field<Name, Value>],
+  costs: Costs,
+  weight: Weight,
+  position: Int,
+  passed: Int,
+  field: Size,
+) {
+  require 0 <= position < values.size, may_go(values[position], fields, passed, :starts(field))
+
+  spec ending = ending_score(fields, costs, passed)
+  claim least_onward(values, fields, costs, weight, position, 0) is some(start)
+    and least(values, fields, costs, weight, position, passed)
+      .weighs_at_most(ending.plus(start), weight)
+    and ending.plus(start).weighs_at_most(
+      least_via(values, fields, costs, weight, position, passed, :starts(field)),
+      weight,
+    )
+
+  onward_is_least(values, fields, costs, weight, position, 0, field)
+  if least_onward(values, fields, costs, weight, position, 0) is some(start)
+      and least_filled(values, fields, costs, weight, position, field) is some(filled) {
+    direct = filled.plus(Score { damage: gap_cost(fields, costs, 0, field), doubt: 0 })
+    adding_keeps_order(ending, start, direct, weight)
+    prove least_via(values, fields, costs, weight, position, passed, :starts(field))
+      == ending.plus(direct)
+  }
+}
+
 proof fn no_place_is_cheaper<Name, Value: Equal>(
   values: [Value],
   fields: [Field<Name, Value>],
@@ -158,7 +253,7 @@ proof fn no_place_is_cheaper<Name, Value: Equal>(
     .weighs_at_most(least_via(values, fields, costs, weight, position, passed, place), weight)
 
   if place is :starts(field) {
-    onward_is_least(values, fields, costs, weight, position, 0, field)
+    start_is_between(values, fields, costs, weight, position, passed, field)
   }
 
   if place is :joins(field) and field >= passed {

@@ -25,6 +25,12 @@ proof fn next_stop_is_earliest<Name, Value: Equal>(
 
   if first < field {
     next_stop_is_earliest(values, fields, costs, weight, position, row, first + 1, field)
+
+    // Passing one more field adds the same to both sides. The proof is slow to find without this.
+    if least_onward(values, fields, costs, weight, position, first + 1) is some(next)
+        and least_filled(values, fields, costs, weight, position, field) is some(filled) {
+      passing_keeps_order(fields, costs, weight, first, field, next, filled)
+    }
   }
 }
 
@@ -46,7 +52,15 @@ proof fn best_choice_wins_ties<Name, Value: Equal>(
   claim chosen == other or chosen.is_preferred_to(other)
 
   if other is :starts(field) {
-    onward_is_least(values, fields, costs, weight, position, 0, field)
+    start_is_between(values, fields, costs, weight, position, passed, field)
+    if least_onward(values, fields, costs, weight, position, 0) is some(start) {
+      order_is_antisymmetric(
+        least(values, fields, costs, weight, position, passed),
+        ending_score(fields, costs, passed).plus(start),
+        weight,
+      )
+    }
+
     if chosen is :starts(stop) and field < stop {
       next_stop_is_earliest(values, fields, costs, weight, position, row, 0, field)
     }
@@ -116,6 +130,10 @@ proof fn best_choices_win_ties<Name, Value: Equal>(
     no_reading_is_cheaper(values, fields, costs, weight, other, position)
     no_place_is_cheaper(values, fields, costs, weight, position, passed, other[position])
     no_ending_is_cheaper(values, fields, costs, weight, other, position + 1)
+    best = least(values, fields, costs, weight, position, passed)
+    via = least_via(values, fields, costs, weight, position, passed, other[position])
+    adding_keeps_order(score_before(values, fields, costs, other, position), via, best, weight)
+    order_is_antisymmetric(via, best, weight)
     best_choice_wins_ties(
       values,
       fields,
