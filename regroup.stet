@@ -4,7 +4,7 @@
 pub module
 
 part clean, damage, doubts, faults, field, penalty, reading, rules, search
-part proofs/choices, proofs/clean, proofs/least, proofs/reports, proofs/ties
+part proofs/choices, proofs/clean, proofs/least, proofs/reports, proofs/scale, proofs/ties
 
 // Returns the clean reading with the least doubt. If none is clean, it returns the reading with the
 // lowest total, which is its damage times the list's weight, plus its doubt. The weight is the
@@ -81,4 +81,24 @@ pub fn read<Name: Copy, Value: Copy + Equal>(
   proof reports_match_skipped(values, fields, places, skipped, damage)
   proof reports_match_records(values, fields, places, records, damage)
   Reading { records, skipped, damage, places, penalty }
+}
+
+// Multiplying all the doubts by the same positive whole number moves no value.
+pub proof fn scaling_moves_no_value<Name: Copy, Value: Copy + Equal>(
+  values: [Value],
+  fields: [Field<Name, Value>],
+  scaled: [Field<Name, Value>],
+  costs: Costs,
+  factor: Int,
+) {
+  require are_scaled(values, fields, scaled, factor)
+  claim if read(values, fields, costs) returns first {
+    if read(values, scaled, costs) returns second { first.places == second.places }
+  }
+
+  if read(values, fields, costs) returns first {
+    if read(values, scaled, costs) returns second {
+      winners_are_the_same(values, fields, scaled, costs, factor, first.places, second.places)
+    }
+  }
 }

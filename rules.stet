@@ -81,6 +81,27 @@ spec fn Place.is_preferred_to(self, other: Place) -> Bool {
   }
 }
 
+// Whether the fields are alike, but for doubts that are `factor` times as high.
+pub spec fn are_scaled<Name, Value>(
+  values: [Value],
+  fields: [Field<Name, Value>],
+  scaled: [Field<Name, Value>],
+  factor: Int,
+) -> Bool {
+  factor >= 1 and scaled.size == fields.size and every field in 0..fields.size {
+    scaled[field].is_optional == fields[field].is_optional
+      and scaled[field].is_repeatable == fields[field].is_repeatable
+      and every value in values {
+        is_multiple(doubt_in(value, fields, field), doubt_in(value, scaled, field), factor)
+      }
+  }
+}
+
+spec fn is_multiple(answer: Doubt?, scaled: Doubt?, factor: Int) -> Bool {
+  doubt = answer else return scaled is none
+  scaled is some(product) and product == doubt * factor
+}
+
 // Whether the records have each value that isn't skipped, once and in order, and as its place says.
 pub spec fn are_records_of<Name, Value>(
   values: [Value],
@@ -212,6 +233,7 @@ spec fn doubt_in<Name, Value>(value: Value, fields: [Field<Name, Value>], field:
 // The highest doubt that the fields before `end` give to a value, or 0 if they all reject it.
 spec fn highest_doubt<Name, Value>(value: Value, fields: [Field<Name, Value>], end: Int) -> Int {
   claim 0 <= result <= 65_535
+  claim every field in 0..end { (doubt_in(value, fields, field) else 0) <= result }
 
   if end <= 0 { return 0 }
   max(highest_doubt(value, fields, end - 1), Int(doubt_in(value, fields, end - 1) else 0))

@@ -1,6 +1,6 @@
 // Checks what a caller gets back against the rules in NOTES.md, without looking at its places.
 import random
-import regroup { Damage, Gap, Penalty, Reading }
+import regroup { Damage, Doubt, Gap, Penalty, Reading }
 import ./model { Column, Letter, Numbers, Puzzle }
 
 fn expect_every_value_once(puzzle: Puzzle, reading: Reading<Int, Letter>) {
@@ -94,4 +94,20 @@ test "an undamaged table is never called damaged" (puzzle: Puzzle, seed: u64) {
 
   reading = regroup.read(table.letters, table.fields(), table.costs())
   expect reading.damage.is_empty() and reading.skipped.is_empty()
+}
+
+type Factor = Int where 2 <= it <= 21_845
+
+// The smallest doubts go up to 3, so the largest factor takes them to 65,535.
+test "multiplying all the doubts moves no value" (puzzle: Puzzle, factor: Factor, seed: u64) {
+  var rng = random.new(seed)
+  letters = List.filled_by(30, _ => Letter.all[rng.below(3)])
+  plain = Puzzle { ..puzzle.with_numbers(:smallest), letters }
+  var scaled = copy plain
+  for edit column in scaled.columns {
+    for edit doubt in column.doubts { doubt = doubt.map(number => Doubt(number * factor)) }
+  }
+
+  expect regroup.read(letters, scaled.fields(), scaled.costs()).places
+    == regroup.read(letters, plain.fields(), plain.costs()).places
 }

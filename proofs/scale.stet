@@ -1,0 +1,208 @@
+// Why the scale of a caller's doubts doesn't matter. The weight grows with them, so every total
+// grows by the same factor, and the readings keep their order.
+
+part of regroup
+
+spec fn Score.scaled(self, factor: Int) -> Score {
+  Score { damage: @damage, doubt: @doubt * factor }
+}
+
+proof fn gaps_cost_the_same<Name, Value>(
+  values: [Value],
+  fields: [Field<Name, Value>],
+  scaled: [Field<Name, Value>],
+  costs: Costs,
+  factor: Int,
+  first: Int,
+  end: Int,
+) {
+  require are_scaled(values, fields, scaled, factor)
+  claim gap_cost(scaled, costs, first, end) == gap_cost(fields, costs, first, end)
+  decreases max(end - first, 0)
+
+  if first < end {
+    gaps_cost_the_same(values, fields, scaled, costs, factor, first + 1, end)
+  }
+}
+
+proof fn score_is_scaled<Name, Value: Equal>(
+  values: [Value],
+  fields: [Field<Name, Value>],
+  scaled: [Field<Name, Value>],
+  costs: Costs,
+  factor: Int,
+  places: [Place],
+  position: Int,
+) {
+  require are_scaled(values, fields, scaled, factor), 0 <= position <= places.size == values.size
+  claim score_before(values, scaled, costs, places, position)
+    == score_before(values, fields, costs, places, position).scaled(factor)
+  decreases position
+
+  if position > 0 {
+    last = position - 1
+    passed = passed_before(places, last)
+    score_is_scaled(values, fields, scaled, costs, factor, places, last)
+    if places[last] is :starts(field) | :joins(field) {
+      gaps_cost_the_same(values, fields, scaled, costs, factor, passed, fields.size)
+      gaps_cost_the_same(values, fields, scaled, costs, factor, passed, field)
+      gaps_cost_the_same(values, fields, scaled, costs, factor, 0, field)
+    }
+
+    prove step_score(values, scaled, costs, last, passed, places[last])
+      == step_score(values, fields, costs, last, passed, places[last]).scaled(factor)
+  }
+}
+
+proof fn reading_is_scaled<Name, Value: Equal>(
+  values: [Value],
+  fields: [Field<Name, Value>],
+  scaled: [Field<Name, Value>],
+  costs: Costs,
+  factor: Int,
+  places: [Place],
+) {
+  require are_scaled(values, fields, scaled, factor), places.size == values.size
+  claim is_allowed(values, scaled, places) == is_allowed(values, fields, places)
+  claim score_of(values, scaled, costs, places)
+    == score_of(values, fields, costs, places).scaled(factor)
+
+  score_is_scaled(values, fields, scaled, costs, factor, places, places.size)
+  gaps_cost_the_same(
+    values,
+    fields,
+    scaled,
+    costs,
+    factor,
+    passed_before(places, places.size),
+    fields.size,
+  )
+}
+
+spec fn has_no_doubt<Name, Value>(values: [Value], fields: [Field<Name, Value>]) -> Bool {
+  every value in values { highest_doubt(value, fields, fields.size) == 0 }
+}
+
+proof fn no_doubt_is_placed<Name, Value: Equal>(
+  values: [Value],
+  fields: [Field<Name, Value>],
+  costs: Costs,
+  places: [Place],
+  position: Int,
+) {
+  require has_no_doubt(values, fields), 0 <= position <= places.size == values.size
+  claim score_before(values, fields, costs, places, position).doubt == 0
+  decreases position
+
+  if position > 0 {
+    no_doubt_is_placed(values, fields, costs, places, position - 1)
+  }
+}
+
+proof fn highest_is_scaled<Name, Value>(
+  values: [Value],
+  fields: [Field<Name, Value>],
+  scaled: [Field<Name, Value>],
+  factor: Int,
+  position: Int,
+  end: Int,
+) {
+  require are_scaled(values, fields, scaled, factor),
+    0 <= position < values.size,
+    0 <= end <= fields.size
+  claim highest_doubt(values[position], scaled, end)
+    == highest_doubt(values[position], fields, end) * factor
+  decreases end
+
+  if end > 0 {
+    highest_is_scaled(values, fields, scaled, factor, position, end - 1)
+  }
+}
+
+// If there are no doubts, both weights are 1.
+proof fn weight_is_scaled<Name, Value>(
+  values: [Value],
+  fields: [Field<Name, Value>],
+  scaled: [Field<Name, Value>],
+  factor: Int,
+) {
+  require are_scaled(values, fields, scaled, factor)
+  claim if has_no_doubt(values, fields) {
+    weight_of(values, fields) == 1 and weight_of(values, scaled) == 1
+  } else {
+    weight_of(values, scaled) == weight_of(values, fields) * factor
+  }
+
+  decreases values.size
+
+  if values.size > 0 {
+    weight_is_scaled(values[..values.size - 1], fields, scaled, factor)
+    highest_is_scaled(values, fields, scaled, factor, values.size - 1, fields.size)
+  }
+}
+
+proof fn scaling_keeps_order(a: Score, b: Score, weight: Int, scaled_weight: Int, factor: Int) {
+  require weight >= 1, factor >= 1, scaled_weight >= 1
+  require scaled_weight == weight * factor or (a.doubt == 0 and b.doubt == 0)
+  claim if a.is_as_good_as(b, weight)
+      and b.scaled(factor).is_as_good_as(a.scaled(factor), scaled_weight) {
+    a == b
+  }
+}
+
+proof fn only_one_wins_tie(places: [Place], other: [Place], count: Int) {
+  require wins_tie(places, other), wins_tie(other, places), 0 <= count <= places.size
+  claim every position in 0..count { places[position] == other[position] }
+  decreases count
+
+  if count > 0 { only_one_wins_tie(places, other, count - 1) }
+}
+
+// Each reading is as good as the other, and wins their tie.
+proof fn winners_are_the_same<Name, Value: Equal>(
+  values: [Value],
+  fields: [Field<Name, Value>],
+  scaled: [Field<Name, Value>],
+  costs: Costs,
+  factor: Int,
+  first: List<Place>,
+  second: List<Place>,
+) {
+  require are_scaled(values, fields, scaled, factor)
+  require is_winner(values, fields, costs, first), is_winner(values, scaled, costs, second)
+  claim first == second
+
+  reading_is_scaled(values, fields, scaled, costs, factor, first)
+  reading_is_scaled(values, fields, scaled, costs, factor, second)
+  weight_is_scaled(values, fields, scaled, factor)
+  a = score_of(values, fields, costs, first)
+  b = score_of(values, fields, costs, second)
+  if has_no_doubt(values, fields) {
+    no_doubt_is_placed(values, fields, costs, first, values.size)
+    no_doubt_is_placed(values, fields, costs, second, values.size)
+  }
+
+  // The two orders agree, so neither score is better than the other.
+  prove a.is_as_good_as(b, weight_of(values, fields))
+  prove score_of(values, scaled, costs, second)
+    .is_as_good_as(score_of(values, scaled, costs, first), weight_of(values, scaled))
+  scaling_keeps_order(a, b, weight_of(values, fields), weight_of(values, scaled), factor)
+  prove a == b
+  only_one_wins_tie(first, second, values.size)
+}
+
+spec fn is_winner<Name, Value: Equal>(
+  values: [Value],
+  fields: [Field<Name, Value>],
+  costs: Costs,
+  places: [Place],
+) -> Bool {
+  score = score_of(values, fields, costs, places)
+  is_allowed(values, fields, places) and every other: List<Place> {
+    if is_allowed(values, fields, other) {
+      rival = score_of(values, fields, costs, other)
+      score.is_as_good_as(rival, weight_of(values, fields))
+        and (rival != score or wins_tie(places, other))
+    }
+  }
+}
