@@ -1,17 +1,29 @@
 // Reads a long table and a wide one, each of about a million values, with a cell lost here and
-// there. A search that took quadratic time in either size wouldn't finish.
-import regroup { Field }
+// there, and with both kinds of test. A search that took quadratic time in either size wouldn't
+// finish.
+import regroup { Doubt, Field }
 
-data WrongReading { rows: Int, columns: Int }
+data WrongReading { rows: Int, columns: Int, is_graded: Bool }
 
 // The table's cells are numbered in order, so a cell's number says where it belongs.
 fn is_in_column(cell: Int, column: Int, columns: Int) -> Bool { cell % columns == column }
 
+fn doubt_in_column(cell: Int, column: Int, columns: Int) -> Doubt? {
+  if is_in_column(cell, column, columns) { 0 } else { 65_535 }
+}
+
 fn is_lost(cell: Int) -> Bool { cell % 1009 == 0 }
 
-fn read_table(rows: Int, columns: Int) {
+fn read_table(rows: Int, columns: Int, is_graded: Bool) {
   cells = List.filled_by(rows * columns, cell => cell)
-  fields = List.filled_by(columns, column => Field.new(column, is_in_column(_, column, columns)))
+  fields = List.filled_by(columns, column => {
+    if is_graded {
+      Field.graded(column, doubt_in_column(_, column, columns))
+    } else {
+      Field.new(column, is_in_column(_, column, columns))
+    }
+  })
+
   reading = regroup.read(cells.filter(cell => not is_lost(cell)), fields)
 
   var is_right = reading.records.size == rows and reading.skipped.is_empty()
@@ -23,10 +35,14 @@ fn read_table(rows: Int, columns: Int) {
     if damage.kind is :missing(gap) { gap.record * columns + gap.field } else { none }
   })
 
-  if not is_right or gaps != cells.filter(is_lost) { fail WrongReading { rows, columns } }
+  if not is_right or gaps != cells.filter(is_lost) {
+    fail WrongReading { rows, columns, is_graded }
+  }
 }
 
 fn main() {
-  read_table(rows: 100_000, columns: 10)
-  read_table(rows: 10_000, columns: 100)
+  for is_graded in [false, true] {
+    read_table(rows: 100_000, columns: 10, is_graded)
+    read_table(rows: 10_000, columns: 100, is_graded)
+  }
 }
