@@ -72,7 +72,6 @@ fn gather_records<Name: Copy, Value: Copy>(
     :starts(field) | :joins(field) = place else continue
     cell = Cell { position, field: fields[field].name, value: values[position] }
     prove doubt_in(values[position], fields, field) is not none
-    prove run_test(fields[field], cell.value) is not none
     prove is_accepted(fields, cell)
     if place is :starts(_) {
       records.push(Record { cells: [cell] })

@@ -147,8 +147,8 @@ pub spec fn is_accepted<Name, Value>(
   fields: [Field<Name, Value>],
   cell: Cell<Name, Value>,
 ) -> Bool {
-  any field in fields {
-    identical(field.name, cell.field) and run_test(field, cell.value) is not none
+  any field in 0..fields.size {
+    identical(fields[field].name, cell.field) and doubt_in(cell.value, fields, field) is not none
   }
 }
 
