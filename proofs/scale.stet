@@ -169,7 +169,7 @@ proof fn winners_are_the_same<Name, Value: Equal>(
   second: List<Place>,
 ) {
   require are_scaled(values, fields, scaled, factor)
-  require is_winner(values, fields, costs, first), is_winner(values, scaled, costs, second)
+  require beats(values, fields, costs, first, second), beats(values, scaled, costs, second, first)
   claim first == second
 
   reading_is_scaled(values, fields, scaled, costs, factor, first)
@@ -182,7 +182,6 @@ proof fn winners_are_the_same<Name, Value: Equal>(
     no_doubt_is_placed(values, fields, costs, second, values.size)
   }
 
-  // The two orders agree, so neither score is better than the other.
   prove a.is_as_good_as(b, weight_of(values, fields))
   prove score_of(values, scaled, costs, second)
     .is_as_good_as(score_of(values, scaled, costs, first), weight_of(values, scaled))
@@ -191,18 +190,21 @@ proof fn winners_are_the_same<Name, Value: Equal>(
   only_one_wins_tie(first, second, values.size)
 }
 
-spec fn is_winner<Name, Value: Equal>(
+// What `read` claims of its own reading and one other.
+spec fn beats<Name, Value: Equal>(
   values: [Value],
   fields: [Field<Name, Value>],
   costs: Costs,
   places: [Place],
+  other: [Place],
 ) -> Bool {
   score = score_of(values, fields, costs, places)
-  is_allowed(values, fields, places) and every other: List<Place> {
-    if is_allowed(values, fields, other) {
-      rival = score_of(values, fields, costs, other)
+  rival = score_of(values, fields, costs, other)
+  is_allowed(values, fields, places)
+    and if is_allowed(values, fields, other) {
       score.is_as_good_as(rival, weight_of(values, fields))
         and (rival != score or wins_tie(places, other))
+    } else {
+      true
     }
-  }
 }
