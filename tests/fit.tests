@@ -56,29 +56,34 @@ test "a better fit is worth more damage, on any scale of doubts" {
   expect reading.penalty == Penalty { damage: 2, doubt: 2 * Int(doubt) }
 }
 
-fn doubt_of_name(word: Str, doubt_of_bern: Doubt) -> Doubt? {
+fn doubt_of_name(word: Str, doubt_of_bern: Doubt?) -> Doubt? {
   if word == "Bern" { doubt_of_bern } else { doubt_of_word(word, "Ann Bo Cy", 10) }
 }
 
 // Bern is a city in both of the readings that compete, so its doubt as a name only sets the weight.
-fn read_with_weight(weight: Doubt) -> Reading<Str, Str> {
+fn read_with_bern(doubt_as_name: Doubt?) -> Reading<Str, Str> {
   regroup.read("Ann Bo Rome Cy Lima Paris Paris Ann Bern".words().list(), [
-    Field.graded("name", doubt_of_name(_, weight)),
+    Field.graded("name", doubt_of_name(_, doubt_as_name)),
     field("city", "Oslo Rome Lima Bern"),
   ])
 }
 
 test "a total that's lower by one wins" {
-  reading = read_with_weight(29)
+  reading = read_with_bern(29)
   expect rows_of(reading) == ["Ann", "Bo Rome", "Cy Lima", "Paris Paris", "Ann Bern"]
   expect reading.penalty == Penalty { damage: 2, doubt: 20 }
 }
 
 test "of equal totals, the one with less damage wins" {
-  reading = read_with_weight(30)
+  reading = read_with_bern(30)
   expect rows_of(reading) == ["Ann Bo", "Rome Cy", "Lima Paris", "Ann Bern"]
   expect reading.damage == [Damage { position: 6, kind: :duplicate }]
   expect reading.penalty == Penalty { damage: 1, doubt: 50 }
+}
+
+test "one doubt far above the rest makes the others count for little, but a rejection doesn't" {
+  expect read_with_bern(65_535).penalty == Penalty { damage: 1, doubt: 50 }
+  expect read_with_bern(none).penalty == Penalty { damage: 2, doubt: 20 }
 }
 
 test "one stray doesn't get every doubtful value thrown out" {
