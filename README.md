@@ -57,7 +57,7 @@ look at `damage`** before you trust the records. Positions and indexes count fro
 | `skipped` | The `position` and `value` of each value that's in no record. |
 | `damage` | The `position` and `kind` of each fault that was assumed, in order. It's empty if the reading is clean. |
 | `places` | Where each value went: `:starts(field)` a new record, `:joins(field)` the open one, or `:skipped`. Here a field is its index. |
-| `penalty` | The total cost of the `damage`, and the total `doubt` about the placed values. |
+| `penalty` | The total cost of the `damage`, and the total `doubt` about the placed values. Neither is weighted. |
 
 ## Which reading wins
 | Damage | Default cost | Its position |
@@ -68,24 +68,32 @@ look at `damage`** before you trust the records. Positions and indexes count fro
 
 To change the costs, pass a third argument such as `Costs { missing: 4 }`. Each is from 1 to 65,535.
 
-The reading with the least damage wins, and doubt only decides between those whose damage costs the
-same. So a clean reading always beats a damaged one, even if its values fit badly.
+1. If the list has a clean reading, the clean one with the least doubt wins, however badly its
+   values fit.
+2. Otherwise the lowest total wins. A reading's total is its damage times the list's weight, plus
+   its doubt. Of equal totals, the one with less damage wins.
+3. In a tie, the first value on which the readings differ decides. It goes to the earliest field of
+   the open record, or else the earliest field of a new record, and is skipped as a last resort.
+
+The list's weight is the highest doubt that any field's test gives to any value of the list,
+wherever that value ends up, and is at least 1. A rejection isn't a doubt. So your doubts needn't be
+on the scale of the costs. By default, a missing cell weighs as much as two of the worst fits.
 
 **Have each test reject all that it safely can,** since even the highest doubt is no substitute.
 Where fields accept each other's values, a long run of records can be shifted by a field:
-- Two faults can cancel out and go unreported, or pass for one cheaper fault.
-- One fault can be blamed on two equal neighbors far away, since a duplicate is the cheapest damage.
-  If all three costs are equal, doubt decides that.
-- If neither damage nor doubt says where a cell was lost, it's reported as late as it can be.
+- Faults that cancel out still read as clean, and go unreported.
+- One doubt far above the rest makes the others count for little. Have the test reject such a value
+  instead.
+- Where doubts don't tell the columns apart, two faults can pass for one cheaper fault, and a fault
+  can be blamed on two equal neighbors far away, since a duplicate is the cheapest damage.
+- If neither damage nor doubt says where a cell was lost, it's reported as late as it can be. You
+  aren't told of the tie.
 
 So a record can be wrong though no report names it. With graded tests, a high `penalty.doubt` is a
 sign of that.
 
-In a tie, the first value on which the readings differ decides. It goes to the earliest field of the
-open record, or else the earliest field of a new record, and is skipped as a last resort.
-
 Time and memory grow with the number of values times the number of fields. A million values take
-one or two seconds and 300 MB with 100 fields.
+two or three seconds and 400 MB with 100 fields.
 
 ## What's proved
 `read` returns whenever the fields' tests do, for up to 35 trillion values and as many fields. No
@@ -93,12 +101,15 @@ index or sum in it can fail, whatever the costs and doubts. And in what it retur
 - Every value is in exactly one record or in the skipped list, unchanged and in order.
 - No field receives a value that its test rejects.
 - No record is empty, its fields are in order, and only a repeatable one has several values.
-- `penalty` is the reading's true penalty, and no other reading has a lower one.
+- `penalty` is the reading's true damage and doubt.
+- If the list can be read without damage, none is reported, and no clean reading has less doubt.
+- If it can't, no other reading has a lower total, or the same total and less damage.
 - A tie is settled as described above.
-- If the list can be read without damage, none is reported.
 - `damage` has one report for each skipped value and each required field that a record lacks, and
   no others. They're in order, and each has the right kind, position, record and field name.
 - The costs of the reported damage add up to `penalty.damage`.
+
+Multiplying all the doubts by the same positive whole number, within their range, moves no value.
 
 A field has the name and the test that you gave it. `Field.new` turns yes into a perfect fit and no
 into a rejection, and `optional` and `repeatable` change nothing else. `get_all` returns just the
@@ -109,8 +120,8 @@ So for a field from `Field.new` whose name no other field has, it's also proved 
 - It has at most one value in a record, unless it's repeatable.
 - It's reported missing from a record exactly when it's required and `get` returns none.
 
-The claims are on `read` in regroup.stet, on the calls in field.stet and reading.stet, and in
-proved.stet. Their terms are defined in rules.stet and faults.stet.
+The claims are in regroup.stet, on the calls in field.stet and reading.stet, and in proved.stet.
+Their terms are defined in rules.stet and faults.stet.
 
 ### Where the proofs stop
 - They say that the reading is the cheapest, and not that it's the table that you had.
@@ -118,16 +129,17 @@ proved.stet. Their terms are defined in rules.stet and faults.stet.
   Running out of memory isn't ruled out.
 - The proofs are checked here with Int and Str for the names and the values. If a claim of yours
   relies on one, it's proved again for your own types and tests.
-- That `read` doesn't panic, and the last three points above, are checked with Int only, and with
-  tests that look their answer up in a table. The table can be any.
+- That `read` doesn't panic, that multiplying the doubts moves no value, and the last three points
+  above are checked with Int only, and with tests that look their answer up in a table. The table
+  can be any.
 - To rule out a panic with your own types and tests, `require` a limit on the list's size and write
   `claim never panics` on the function that calls `read`. Stet refuses that call under
   `must not panic`.
 - With a shared name, a report doesn't say which of those fields is empty, and `get` may return
   another one's value.
 - That your test runs once for each value is proved for two fields, one graded and one not. With
-  other fields, only the search's main call of the tests is counted, which runs values × fields
-  times. Time and memory aren't proved.
+  other fields, only `read`'s main call of the tests is counted, which runs values × fields times.
+  Time and memory aren't proved.
 
 ## What's checked at run time
 `read` panics at once if it's given more than 2^45 values or fields, since the penalty might not fit
@@ -135,10 +147,11 @@ in an Int. No machine has the memory to read that many.
 
 ## What's only tested
 - That the cheapest reading is also the right one, with the default costs and tests that tell the
-  columns apart. Every other row has a cell lost, a cell doubled or a stray value.
+  columns apart. Every other row has a cell lost, a cell doubled or a stray value. With graded tests
+  that accept each other's values it's every fourth row, and faults that cancel out read as clean.
 - The default costs.
-- That it's fast enough, by reading two tables of a million values. The figures above were measured
-  by hand.
+- That it's fast enough, by reading two tables of a million values with each kind of test. The
+  figures above were measured by hand.
 - That a separate program with other types, such as F64 and Text, can import it and be released.
 
 In case a claim is wrong, `read` is also compared with two slow models, on costs and doubts up to

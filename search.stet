@@ -3,7 +3,8 @@
 // All that earlier values mean to later ones is `passed`, the number of fields up to and including
 // the last one that was filled. It's 0 only before the first record. So the search goes backward
 // over the values, and finds for each `passed` the cheapest way to read the rest. Then it goes
-// forward, and follows those choices.
+// forward, and follows those choices. Cheapest means with the lowest total at a given weight, and
+// then with the least damage.
 
 part of regroup
 
