@@ -16,6 +16,7 @@ fn has_clean_reading<Name, Value: Equal>(
   closing = closing_damage(fields, costs)
   var is_clean = closing.map(damage => damage == 0)
   for position in reverse 0..values.size {
+    // For each `passed`, this says whether the values that are done can be read without damage.
     invariant are_clean(values, fields, costs, position, is_clean)
 
     is_clean = clean_stage(values, fields, costs, position, doubts[position], closing, is_clean)

@@ -31,6 +31,7 @@ fn list_weight<Name, Value>(
 
   var weight: Weight = 1
   for position in 0..values.size {
+    // This is the weight of the values that are done.
     invariant weight == weight_of(values[..position], fields)
 
     for field, answer in doubts[position] {

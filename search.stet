@@ -200,8 +200,6 @@ fn best_stage<Name, Value: Equal>(
 
   prove every field in 0..fields.size + 1 {
     maybe_score(onward[field].total) == least_onward(values, fields, costs, weight, position, field)
-  } by {
-    onward_matches(values, fields, costs, weight, position, doubts, later, onward, field)
   }
 
   new_record = onward[0].total
@@ -210,7 +208,6 @@ fn best_stage<Name, Value: Equal>(
   var choices = List.filled(later.size, Choice { move: :skip, is_stop: false })
   var totals = List.filled(later.size, Penalty {})
   for passed in 0..later.size {
-    invariant choices.size == later.size and totals.size == later.size
     invariant every done in 0..passed {
       is_best_move(values, fields, costs, weight, position, done, choices[done].move)
         and is_best_stop(values, fields, costs, weight, position, done, choices[done].is_stop)

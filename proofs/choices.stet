@@ -76,32 +76,6 @@ spec fn are_onward<Name, Value>(
     }
 }
 
-proof fn onward_matches<Name, Value: Equal>(
-  values: [Value],
-  fields: [Field<Name, Value>],
-  costs: Costs,
-  weight: Weight,
-  position: Int,
-  doubts: [Doubt?],
-  later: [Penalty],
-  onward: [Onward],
-  first: Int,
-) {
-  require are_onward(fields, costs, weight, doubts, later, onward, 0), 0 <= first <= fields.size
-  require every field in 0..fields.size {
-    filled_score(doubts[field], later[field + 1])
-      == least_filled(values, fields, costs, weight, position, field)
-  }
-
-  claim maybe_score(onward[first].total)
-    == least_onward(values, fields, costs, weight, position, first)
-  decreases fields.size - first
-
-  if first < fields.size {
-    onward_matches(values, fields, costs, weight, position, doubts, later, onward, first + 1)
-  }
-}
-
 spec fn are_best<Name, Value: Equal>(
   values: [Value],
   fields: [Field<Name, Value>],

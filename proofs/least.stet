@@ -138,10 +138,6 @@ proof fn adding_keeps_order(extra: Score, a: Score, b: Score, weight: Weight) {
   claim extra.plus(a).weighs_at_most(extra.plus(b), weight) == a.weighs_at_most(b, weight)
 }
 
-proof fn order_is_antisymmetric(a: Score, b: Score, weight: Weight) {
-  claim (a.weighs_at_most(b, weight) and b.weighs_at_most(a, weight)) == (a == b)
-}
-
 proof fn passing_keeps_order<Name, Value>(
   fields: [Field<Name, Value>],
   costs: Costs,
@@ -234,8 +230,6 @@ proof fn start_is_between<Name, Value: Equal>(
       and least_filled(values, fields, costs, weight, position, field) is some(filled) {
     direct = filled.plus(Score { damage: gap_cost(fields, costs, 0, field), doubt: 0 })
     adding_keeps_order(ending, start, direct, weight)
-    prove least_via(values, fields, costs, weight, position, passed, :starts(field))
-      == ending.plus(direct)
   }
 }
 

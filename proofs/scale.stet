@@ -7,24 +7,6 @@ spec fn Score.scaled(self, factor: Int) -> Score {
   Score { damage: @damage, doubt: @doubt * factor }
 }
 
-proof fn gaps_cost_the_same<Name, Value>(
-  values: [Value],
-  fields: [Field<Name, Value>],
-  scaled: [Field<Name, Value>],
-  costs: Costs,
-  factor: Int,
-  first: Int,
-  end: Int,
-) {
-  require are_scaled(values, fields, scaled, factor)
-  claim gap_cost(scaled, costs, first, end) == gap_cost(fields, costs, first, end)
-  decreases max(end - first, 0)
-
-  if first < end {
-    gaps_cost_the_same(values, fields, scaled, costs, factor, first + 1, end)
-  }
-}
-
 proof fn score_is_scaled<Name, Value: Equal>(
   values: [Value],
   fields: [Field<Name, Value>],
@@ -43,11 +25,6 @@ proof fn score_is_scaled<Name, Value: Equal>(
     last = position - 1
     passed = passed_before(places, last)
     score_is_scaled(values, fields, scaled, costs, factor, places, last)
-    if places[last] is :starts(field) | :joins(field) {
-      gaps_cost_the_same(values, fields, scaled, costs, factor, passed, fields.size)
-      gaps_cost_the_same(values, fields, scaled, costs, factor, passed, field)
-      gaps_cost_the_same(values, fields, scaled, costs, factor, 0, field)
-    }
 
     prove step_score(values, scaled, costs, last, passed, places[last])
       == step_score(values, fields, costs, last, passed, places[last]).scaled(factor)
@@ -68,15 +45,6 @@ proof fn reading_is_scaled<Name, Value: Equal>(
     == score_of(values, fields, costs, places).scaled(factor)
 
   score_is_scaled(values, fields, scaled, costs, factor, places, places.size)
-  gaps_cost_the_same(
-    values,
-    fields,
-    scaled,
-    costs,
-    factor,
-    passed_before(places, places.size),
-    fields.size,
-  )
 }
 
 spec fn has_no_doubt<Name, Value>(values: [Value], fields: [Field<Name, Value>]) -> Bool {
@@ -179,14 +147,9 @@ proof fn winners_are_the_same<Name, Value: Equal>(
   b = score_of(values, fields, costs, second)
   if has_no_doubt(values, fields) {
     no_doubt_is_placed(values, fields, costs, first, values.size)
-    no_doubt_is_placed(values, fields, costs, second, values.size)
   }
 
-  prove a.is_as_good_as(b, weight_of(values, fields))
-  prove score_of(values, scaled, costs, second)
-    .is_as_good_as(score_of(values, scaled, costs, first), weight_of(values, scaled))
   scaling_keeps_order(a, b, weight_of(values, fields), weight_of(values, scaled), factor)
-  prove a == b
   only_one_wins_tie(first, second, values.size)
 }
 

@@ -53,13 +53,6 @@ proof fn best_choice_wins_ties<Name, Value: Equal>(
 
   if other is :starts(field) {
     start_is_between(values, fields, costs, weight, position, passed, field)
-    if least_onward(values, fields, costs, weight, position, 0) is some(start) {
-      order_is_antisymmetric(
-        least(values, fields, costs, weight, position, passed),
-        ending_score(fields, costs, passed).plus(start),
-        weight,
-      )
-    }
 
     if chosen is :starts(stop) and field < stop {
       next_stop_is_earliest(values, fields, costs, weight, position, row, 0, field)
@@ -133,7 +126,6 @@ proof fn best_choices_win_ties<Name, Value: Equal>(
     best = least(values, fields, costs, weight, position, passed)
     via = least_via(values, fields, costs, weight, position, passed, other[position])
     adding_keeps_order(score_before(values, fields, costs, other, position), via, best, weight)
-    order_is_antisymmetric(via, best, weight)
     best_choice_wins_ties(
       values,
       fields,
