@@ -11,9 +11,15 @@ None.
 4. If my list can be read without damage, it is. If it can't, no other reading has a lower total.
 5. I'm told of every skipped value and of every required field that was left empty, and of nothing
    else.
-6. If my fields' tests return, so does `read`, for any list that there's memory to read.
+6. If my fields' tests return, so do `read` and `assess`, for any list that there's memory to read.
 7. Multiplying all of my doubts by the same positive whole number, within their range, moves no
-   value.
+   value, and doesn't change what's unsure.
+8. A record is called unsure exactly when some close reading doesn't have it, and a value exactly
+   when some close reading puts it elsewhere. A reading is close if its total is at most the lowest
+   total of all readings, clean or damaged, plus my leeway times the list's weight.
+9. Asking what's unsure never changes my reading.
+10. I'm offered a better fit exactly when my reading is clean and a damaged one has a strictly lower
+    total. It has the lowest total of all, and keeps rules 1, 2, 3 and 5.
 
 ## Other rules
 - SPEC.md's "repeated" has two meanings. A *repeatable* field takes several values in a row, which
@@ -27,3 +33,9 @@ None.
   and Bo's name are lost, Ann gets Bo's age, and with only those two fields nothing is reported.
 - If a duplicate costs more than a stray, the first copy is skipped in its place, as a stray.
 - Only single values count as duplicates. A whole record that was pasted twice is two records.
+- A place doesn't say which record a value is in. So a value that joins as a city in every close
+  reading is sure, even if they disagree on whose city it is. Its record is then unsure.
+- Only totals decide a second choice. If two places allow the same total, the order of places
+  settles it, even where the later one has less damage.
+- With 10 fields or 100, `assess` takes at most six times the time and memory of `read` on a million
+  values, however many are unsure.
