@@ -26,6 +26,10 @@ Penalty is Ordered
 // costs. Reading a longer list would take hundreds of terabytes.
 const max_size = 1 << 45
 
+fn check_sizes(value_count: Size, field_count: Size) {
+  if max(value_count, field_count) > max_size { panic("the penalty might not fit in an Int") }
+}
+
 // How much doubt one unit of damage is worth.
 type Weight = Int where 1 <= it <= prohibitive_weight
 

@@ -35,6 +35,26 @@ pub fn Record.get_all<Name: Equal, Value: Copy>(self, field: Name) -> List<Value
   @cells.filter_map(cell => if cell.field == field { cell.value } else { none })
 }
 
+fn gather_reading<Name: Copy, Value: Copy + Equal>(
+  values: [Value],
+  fields: [Field<Name, Value>],
+  costs: Costs,
+  take assignment: Assignment,
+) -> Reading<Name, Value> {
+  proved require is_allowed(values, fields, assignment.places)
+  proved require assignment.penalty.score() == score_of(values, fields, costs, assignment.places)
+  claim result.places == assignment.places and result.penalty == assignment.penalty
+  claim is_reading_of(values, fields, costs, result)
+
+  Assignment { places, penalty } = take assignment
+  records = gather_records(values, fields, places)
+  skipped = gather_skipped(values, places)
+  damage = find_damage(values, fields, places)
+  proof reports_match_skipped(values, fields, places, skipped, damage)
+  proof reports_match_records(values, fields, places, records, damage)
+  Reading { records, skipped, damage, places, penalty }
+}
+
 fn gather_records<Name: Copy, Value: Copy>(
   values: [Value],
   fields: [Field<Name, Value>],

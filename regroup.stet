@@ -73,14 +73,9 @@ pub fn read<Name: Copy, Value: Copy + Equal>(
     every cell in record.cells { is_accepted(fields, cell) }
   }
 
-  if max(values.size, fields.size) > max_size { panic("the penalty might not fit in an Int") }
-  Assignment { places, penalty } = best_assignment(values, fields, costs)
-  records = gather_records(values, fields, places)
-  skipped = gather_skipped(values, places)
-  damage = find_damage(values, fields, places)
-  proof reports_match_skipped(values, fields, places, skipped, damage)
-  proof reports_match_records(values, fields, places, records, damage)
-  Reading { records, skipped, damage, places, penalty }
+  check_sizes(values.size, fields.size)
+  assignment = best_assignment(values, fields, costs, run_tests(values, fields))
+  gather_reading(values, fields, costs, assignment)
 }
 
 // Multiplying all the doubts by the same positive whole number moves no value.

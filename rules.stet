@@ -102,6 +102,34 @@ spec fn is_multiple(answer: Doubt?, scaled: Doubt?, factor: Int) -> Bool {
   scaled is some(product) and product == doubt * factor
 }
 
+// Whether a reading keeps the rules that any reading keeps, whatever it costs. These are the claims
+// of `read` that don't compare it with another.
+pub spec fn is_reading_of<Name, Value: Equal>(
+  values: [Value],
+  fields: [Field<Name, Value>],
+  costs: Costs,
+  reading: Reading<Name, Value>,
+) -> Bool {
+  places = reading.places
+  faults = faults_of(values, fields, places)
+  is_allowed(values, fields, places)
+    and are_records_of(values, fields, places, reading.records)
+    and are_skipped_by(values, places, reading.skipped)
+    and reading.penalty.score() == score_of(values, fields, costs, places)
+    and cost_of_damage(reading.damage, costs) == reading.penalty.damage
+    and every fault: Fault { faults.has(fault) == is_fault(values, fields, places, fault) }
+    and are_in_order(faults)
+    and are_reports_of(fields, faults, reading.damage)
+    and skips_match_reports(reading.skipped, reading.damage)
+    and gaps_are_reported(fields, places, reading.records, reading.damage)
+    and reported_gaps_are_real(fields, places, reading.records, reading.damage)
+    and reading.records.sum(record => record.cells.size) + reading.skipped.size == values.size
+    and every record in reading.records {
+      is_in_field_order(fields, places, record)
+        and every cell in record.cells { is_accepted(fields, cell) }
+    }
+}
+
 // Whether the records have each value that isn't skipped, once and in order, and as its place says.
 pub spec fn are_records_of<Name, Value>(
   values: [Value],

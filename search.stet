@@ -37,8 +37,10 @@ fn best_assignment<Name, Value: Equal>(
   values: [Value],
   fields: [Field<Name, Value>],
   costs: Costs,
+  take doubts: List<List<Doubt?>>,
 ) -> Assignment {
   proved require values.size <= max_size and fields.size <= max_size
+  proved require are_doubts_of(values, fields, doubts)
   claim is_allowed(values, fields, result.places)
   claim result.penalty.score() == score_of(values, fields, costs, result.places)
   claim every other: List<Place> {
@@ -55,7 +57,6 @@ fn best_assignment<Name, Value: Equal>(
     }
   }
 
-  doubts = run_tests(values, fields)
   is_clean = has_clean_reading(values, fields, costs, doubts)
   prove every other: List<Place> {
     if is_allowed(values, fields, other) and score_of(values, fields, costs, other).damage == 0 {
