@@ -3,7 +3,7 @@
 
 pub module
 
-part clean, damage, doubts, faults, field, penalty, reading, rules, search
+part assessment, clean, damage, doubts, faults, field, penalty, reading, rules, search
 part proofs/choices, proofs/clean, proofs/least, proofs/reports, proofs/scale, proofs/ties
 
 // Returns the clean reading with the least doubt. If none is clean, it returns the reading with the

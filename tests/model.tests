@@ -93,10 +93,13 @@ pub fn Puzzle.penalty_of(self, places: [Place]) -> Penalty? {
 
 // The first clean reading with the least doubt, or if there's none, the first with the lowest
 // total.
-pub fn Puzzle.cheapest(self) -> List<Place> {
+pub fn Puzzle.cheapest(self) -> List<Place> { @winner(@readings()) }
+
+// Every reading, in the order in which ties are settled.
+pub fn Puzzle.readings(self) -> List<List<Place>> {
   var readings: List<List<Place>> = [[]]
   for _ in @letters { readings = @extended(readings) }
-  @winner(readings)
+  readings
 }
 
 // The same for a puzzle that has too many readings to list. Readings that last filled the same
@@ -127,6 +130,20 @@ fn Puzzle.extended(self, readings: [List<Place>]) -> List<List<Place>> {
     .filter(places => @penalty_of(places) is not none)
 }
 
+pub fn Puzzle.total_of(self, places: [Place]) -> Int {
+  penalty = @penalty_of(places) else panic("a reading breaks no rule")
+  penalty.damage * @weight() + penalty.doubt
+}
+
+// The damaged reading with the lowest total, if the winner is clean and has a higher one.
+pub fn Puzzle.better_fit(self, readings: [List<Place>]) -> List<Place>? {
+  winner = @winner(readings)
+  damaged = readings.filter(places => @penalty_of(places)?.damage != 0)
+  if damaged.has(winner) or damaged.is_empty() { return none }
+  best = @first_of_cheapest(damaged, :total_then_damage)
+  if @total_of(best) < @total_of(winner) { best } else { none }
+}
+
 type Order = damage_then_doubt | total_then_damage
 
 fn Puzzle.winner(self, readings: [List<Place>]) -> List<Place> {
@@ -149,7 +166,7 @@ fn Puzzle.first_of_cheapest(self, readings: [List<Place>], order: Order) -> List
 }
 
 // The highest doubt that any column gives to any letter of the list, and at least 1.
-fn Puzzle.weight(self) -> Int {
+pub fn Puzzle.weight(self) -> Int {
   doubts = @letters.flat_map(letter => @columns.filter_map(column => look_up(letter, column)))
   max(1, Int(doubts.max() else 0))
 }

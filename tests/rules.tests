@@ -45,7 +45,10 @@ fn visible_damage(puzzle: Puzzle, reading: Reading<Int, Letter>) -> List<Damage<
 }
 
 fn expect_rules(puzzle: Puzzle) {
-  reading = regroup.read(puzzle.letters, puzzle.fields(), puzzle.costs())
+  expect_rules_of(puzzle, regroup.read(puzzle.letters, puzzle.fields(), puzzle.costs()))
+}
+
+fn expect_rules_of(puzzle: Puzzle, reading: Reading<Int, Letter>) {
   expect_every_value_once(puzzle, reading)
   expect_sound_records(puzzle, reading)
   expect reading.damage == visible_damage(puzzle, reading)
@@ -70,6 +73,25 @@ test "so does the reading of a long list" (puzzle: Puzzle, seed: u64) {
   var rng = random.new(seed)
   letters = List.filled_by(200, _ => Letter.all[rng.below(3)])
   expect_rules(Puzzle { ..puzzle.with_numbers(each(Numbers.all)), letters })
+}
+
+test "so does a better fit" (seed: u64) {
+  var rng = random.new(seed)
+
+  // Any even number of letters reads as clean, but a c is always doubted.
+  puzzle = Puzzle {
+    columns: [
+      Column { doubts: [0, 9, 7], is_optional: false, is_repeatable: false },
+      Column { doubts: [9, 0, 8], is_optional: false, is_repeatable: false },
+    ],
+    letters: List.filled_by(200, _ => Letter.all[rng.below(3)]),
+    missing: 1,
+    stray: 1,
+    duplicate: 1,
+  }
+
+  assessment = regroup.assess(puzzle.letters, puzzle.fields(), puzzle.costs())
+  expect_rules_of(puzzle, assessment.better_fit else panic("random letters don't alternate"))
 }
 
 // Makes a record as the columns describe it.

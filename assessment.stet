@@ -1,0 +1,47 @@
+// A second way to read a list, which also says how far the reading can be trusted.
+
+part of regroup
+
+pub data Assessment<Name, Value> {
+  // Just what `read` returns.
+  reading: Reading<Name, Value>,
+  // The reading with the lowest total, if `reading` is clean and has a higher one.
+  better_fit: Reading<Name, Value>?,
+}
+
+// Reads a list as `read` does, and compares that reading with all the others. Each field's test is
+// called once on each value.
+pub fn assess<Name: Copy, Value: Copy + Equal>(
+  values: [Value],
+  fields: [Field<Name, Value>],
+  costs: Costs = Costs {},
+) -> Assessment<Name, Value> {
+  check_sizes(values.size, fields.size)
+  doubts = run_tests(values, fields)
+  weight = list_weight(values, fields, doubts)
+  reading = gather_reading(values, fields, costs, best_assignment(values, fields, costs, doubts))
+
+  // A damaged reading already has the lowest total.
+  better_fit = if reading.penalty.damage == 0 {
+    cheapest_if_damaged(values, fields, costs, weight, doubts)
+  } else {
+    none
+  }
+
+  Assessment { reading, better_fit }
+}
+
+// Of equal totals the one with less damage wins, so this beats every clean reading outright.
+fn cheapest_if_damaged<Name: Copy, Value: Copy + Equal>(
+  values: [Value],
+  fields: [Field<Name, Value>],
+  costs: Costs,
+  weight: Weight,
+  take doubts: List<List<Doubt?>>,
+) -> Reading<Name, Value>? {
+  proved require values.size <= max_size and fields.size <= max_size
+  proved require are_doubts_of(values, fields, doubts)
+
+  cheapest = cheapest_assignment(values, fields, costs, weight, doubts)
+  if cheapest.penalty.damage == 0 { none } else { gather_reading(values, fields, costs, cheapest) }
+}
