@@ -5,21 +5,27 @@ part of regroup
 pub data Assessment<Name, Value> {
   // Just what `read` returns.
   reading: Reading<Name, Value>,
+  // The values that some close reading gives another place, in order.
+  unsure_values: List<UnsureValue>,
   // The reading with the lowest total, if `reading` is clean and has a higher one.
   better_fit: Reading<Name, Value>?,
 }
 
-// Reads a list as `read` does, and compares that reading with all the others. Each field's test is
-// called once on each value.
+// Reads a list as `read` does, and compares that reading with the close ones. A reading is close if
+// its total is at most the lowest total of all, plus the leeway times the list's weight. Each
+// field's test is called once on each value.
 pub fn assess<Name: Copy, Value: Copy + Equal>(
   values: [Value],
   fields: [Field<Name, Value>],
   costs: Costs = Costs {},
+  leeway: Leeway = 1,
 ) -> Assessment<Name, Value> {
   check_sizes(values.size, fields.size)
   doubts = run_tests(values, fields)
   weight = list_weight(values, fields, doubts)
   reading = gather_reading(values, fields, costs, best_assignment(values, fields, costs, doubts))
+  prices = list_prices(values, fields, costs, weight, doubts)
+  unsure_values = find_unsure(prices, reading.places, margin: leeway * weight)
 
   // A damaged reading already has the lowest total.
   better_fit = if reading.penalty.damage == 0 {
@@ -28,7 +34,7 @@ pub fn assess<Name: Copy, Value: Copy + Equal>(
     none
   }
 
-  Assessment { reading, better_fit }
+  Assessment { reading, unsure_values, better_fit }
 }
 
 // Of equal totals the one with less damage wins, so this beats every clean reading outright.

@@ -3,7 +3,8 @@
 
 pub module
 
-part assessment, clean, damage, doubts, faults, field, penalty, reading, rules, search
+part assessment, clean, damage, doubts, faults, field, penalty, prices, reading, rules, search
+part totals, unsure
 part proofs/choices, proofs/clean, proofs/least, proofs/reports, proofs/scale, proofs/ties
 
 // Returns the clean reading with the least doubt. If none is clean, it returns the reading with the

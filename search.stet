@@ -204,7 +204,7 @@ fn best_stage<Name, Value: Equal>(
   }
 
   new_record = onward[0].total
-  skip_cost = if is_duplicate(values, position) { costs.duplicate } else { costs.stray }
+  skip_damage = skip_cost(values, costs, position)
 
   var choices = List.filled(later.size, Choice { move: :skip, is_stop: false })
   var totals = List.filled(later.size, Penalty {})
@@ -222,7 +222,7 @@ fn best_stage<Name, Value: Equal>(
       },
       advance: if passed > 0 { onward[passed].total } else { none },
       start: new_record.map(rest => rest.plus(damage: closing[passed])),
-      skip: later[passed].plus(damage: skip_cost),
+      skip: later[passed].plus(damage: skip_damage),
       weight,
     )
 
@@ -321,6 +321,12 @@ fn is_no_worse(total: Penalty, other: Penalty?, weight: Weight) -> Bool {
 
 fn absence_cost<Name, Value>(field: Field<Name, Value>, costs: Costs) -> Int {
   if field.is_optional { 0 } else { costs.missing }
+}
+
+fn skip_cost<Value: Equal>(values: [Value], costs: Costs, position: Size) -> Cost {
+  proved require position < values.size
+
+  if is_duplicate(values, position) { costs.duplicate } else { costs.stray }
 }
 
 fn is_duplicate<Value: Equal>(values: [Value], position: Size) -> Bool {

@@ -121,13 +121,17 @@ pub fn Puzzle.cheapest_by_pruning(self) -> List<Place> {
 
 // Every way to read one more letter that breaks no rule, in the order in which ties are settled.
 fn Puzzle.extended(self, readings: [List<Place>]) -> List<List<Place>> {
-  options = List.filled_by(@columns.size, field => Place.joins(field))
-    + List.filled_by(@columns.size, field => Place.starts(field))
-    + [Place.skipped]
-
+  options = @options()
   readings
     .flat_map(places => options.map(place => places + [place]))
     .filter(places => @penalty_of(places) is not none)
+}
+
+// Every place, in the order in which ties are settled.
+pub fn Puzzle.options(self) -> List<Place> {
+  List.filled_by(@columns.size, field => Place.joins(field))
+    + List.filled_by(@columns.size, field => Place.starts(field))
+    + [Place.skipped]
 }
 
 pub fn Puzzle.total_of(self, places: [Place]) -> Int {

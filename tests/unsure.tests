@@ -1,5 +1,15 @@
 // Lists that a user might paste, and what `assess` should say about each.
-import regroup { Assessment, Damage, Doubt, Field, Gap, Penalty, Reading }
+import regroup {
+  Assessment, Damage, Doubt, Field, Gap, Leeway, Penalty, Place, Reading, UnsureValue,
+}
+
+fn is_word(text: Str) -> Bool { text.bytes.all(byte => byte.is_letter()) }
+
+fn is_number(text: Str) -> Bool { text.bytes.all(byte => byte.is_digit()) }
+
+fn word(name: Str) -> Field<Str, Str> { Field.new(name, is_word) }
+
+fn number(name: Str) -> Field<Str, Str> { Field.new(name, is_number) }
 
 // A field's own words fit perfectly, and any other word gets the same doubt.
 fn doubt_of_word(word: Str, own_words: Str, doubt: Doubt) -> Doubt? {
@@ -13,9 +23,9 @@ fn homes(doubt: Doubt = 10) -> List<Field<Str, Str>> {
   ]
 }
 
-fn assess(words: Str, fields: [Field<Str, Str>]) -> Assessment<Str, Str> {
+fn assess(words: Str, fields: [Field<Str, Str>], leeway: Leeway) -> Assessment<Str, Str> {
   values = words.words().list()
-  assessment = regroup.assess(values, fields)
+  assessment = regroup.assess(values, fields, leeway: leeway)
   expect assessment.reading == regroup.read(values, fields)
   assessment
 }
@@ -29,11 +39,86 @@ fn missing(field: Str, record: Size, position: Size) -> Damage<Str> {
   Damage { position, kind: :missing(Gap { record, field }) }
 }
 
+fn numbers(first: Int, last: Int) -> List<Int> {
+  List.filled_by(last - first + 1, at => first + at)
+}
+
+fn unsure(position: Size, second_choice: Place, lead: Int) -> UnsureValue {
+  UnsureValue { position, second_choice, lead }
+}
+
+test "a word that fits two fields is unsure" {
+  fields = [word("name"), word("city"), number("age")]
+  assessment = assess("Ann Oslo 34 Bo 29 Cy Lima 41", fields, leeway: each(0, 1))
+  expect assessment.unsure_values == [unsure(3, :starts(1), lead: 0)]
+  expect assessment.better_fit is none
+}
+
+test "any of the counts could be the lost one" {
+  fields = [word("team"), number("won"), number("drawn"), number("lost")]
+  assessment = assess("Reds 3 1 4 Blues 2 5 Greens 0 6 1", fields, leeway: each(0, 1))
+  expect assessment.unsure_values == [unsure(5, :joins(2), lead: 0), unsure(6, :joins(3), lead: 0)]
+  expect assessment.better_fit is none
+}
+
+test "more leeway makes more unsure, but never a value that every field rejects" {
+  pasted = "Ann Ann 34 -- Bo 29"
+  fields = [word("name"), number("age")]
+  strict = assess(pasted, fields, leeway: 0)
+  expect strict.unsure_values.is_empty() and strict.better_fit is none
+
+  usual = regroup.assess(pasted.words().list(), fields)
+  expect usual.unsure_values == [unsure(1, :starts(0), lead: 1)]
+
+  wider = assess(pasted, fields, leeway: 2)
+  expect wider.unsure_values == [unsure(0, :skipped, lead: 2), unsure(1, :starts(0), lead: 1)]
+
+  widest = assess(pasted, fields, leeway: 65_535)
+  expect widest.unsure_values
+    == wider.unsure_values + [
+      unsure(2, :starts(1), lead: 4),
+      unsure(4, :skipped, lead: 5),
+      unsure(5, :starts(1), lead: 4),
+    ]
+  expect widest.better_fit is none
+}
+
+test "a skipped value can be unsure beside a sure record" {
+  assessment = assess("Ann 34 34", [word("name"), number("age")], leeway: 1)
+  expect assessment.unsure_values == [unsure(2, :starts(1), lead: 1)]
+  expect assessment.better_fit is none
+}
+
+test "a record is unsure if another value might join it" {
+  fields = [word("name"), Field.graded("nickname", doubt_of_word(_, "", 10)).optional()]
+  strict = assess("Ann Bo", fields, leeway: 0)
+  expect rows_of(strict.reading) == ["Ann", "Bo"]
+  expect strict.unsure_values.is_empty()
+
+  usual = assess("Ann Bo", fields, leeway: 1)
+  expect usual.unsure_values == [unsure(1, :joins(1), lead: 10)]
+  expect usual.better_fit is none
+}
+
+test "fields that share a name count as different" {
+  assessment = assess("Ann", [word("name"), word("name")], leeway: 0)
+  expect assessment.unsure_values == [unsure(0, :starts(1), lead: 0)]
+}
+
+test "nothing is unsure if there are no values or no fields" {
+  for assessment in [
+    assess("", homes(), leeway: 65_535),
+    assess("Ann Ann 34", [], leeway: 65_535),
+  ] {
+    expect assessment.unsure_values.is_empty() and assessment.better_fit is none
+  }
+}
+
 const two_lost_cells = "Ann Oslo Bo Cy Lima Ann Oslo Bo Rome Lima Bo Rome"
 
 test "two lost cells that cancel out give a better fit, on any scale of doubts" {
   scale = each(1, 6000)
-  assessment = assess(two_lost_cells, homes(Doubt(10 * scale)))
+  assessment = assess(two_lost_cells, homes(Doubt(10 * scale)), leeway: each(0, 1))
   expect assessment.reading.records.size == 6
   expect assessment.reading.penalty == Penalty { doubt: 60 * scale }
 
@@ -45,10 +130,35 @@ test "two lost cells that cancel out give a better fit, on any scale of doubts" 
   expect better.penalty == Penalty { damage: 4 }
 }
 
+test "the values between them are unsure, and their leads are negative" {
+  scale = each(1, 6000)
+  fields = homes(Doubt(10 * scale))
+  strict = assess(two_lost_cells, fields, leeway: 0)
+  expect strict.unsure_values == [
+    unsure(3, :starts(0), lead: -10 * scale),
+    unsure(4, :joins(1), lead: -20 * scale),
+    unsure(5, :starts(0), lead: -20 * scale),
+    unsure(6, :joins(1), lead: -20 * scale),
+    unsure(7, :starts(0), lead: -20 * scale),
+    unsure(8, :joins(1), lead: -10 * scale),
+    unsure(9, :starts(1), lead: -10 * scale),
+  ]
+
+  usual = assess(two_lost_cells, fields, leeway: 1)
+  expect usual.unsure_values == [unsure(2, :starts(1), lead: 10 * scale)] + strict.unsure_values
+}
+
 test "a damaged reading that only ties with the clean one is no better fit" {
-  assessment = assess("Oslo Ann Rome Bo", homes())
+  assessment = assess("Oslo Ann Rome Bo", homes(), leeway: 0)
   expect rows_of(assessment.reading) == ["Oslo Ann", "Rome Bo"]
   expect assessment.reading.penalty == Penalty { doubt: 40 }
+  expect assessment.unsure_values == [
+    unsure(0, :starts(1), lead: 0),
+    unsure(1, :starts(0), lead: 0),
+    unsure(2, :joins(1), lead: 0),
+    unsure(3, :starts(0), lead: 0),
+  ]
+
   expect assessment.better_fit is none
 }
 
@@ -57,9 +167,10 @@ test "two lost cells are found though they are a thousand rows apart" {
   rows[3] = "Ann"
   rows[990] = "Oslo"
   pasted = rows.join(" ")
-  assessment = assess(pasted, homes())
+  assessment = assess(pasted, homes(), leeway: 1)
   expect assessment.reading.records.size == 999
   expect assessment.reading.penalty == Penalty { doubt: 19_720 }
+  expect assessment.unsure_values.map(value => Int(value.position)) == numbers(6, 1979)
 
   better = assessment.better_fit else panic("there's no better fit")
   expect rows_of(better) == rows
