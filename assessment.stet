@@ -7,6 +7,8 @@ pub data Assessment<Name, Value> {
   reading: Reading<Name, Value>,
   // The values that some close reading gives another place, in order.
   unsure_values: List<UnsureValue>,
+  // The indexes of the records that some close reading doesn't have, in order.
+  unsure_records: List<Size>,
   // The reading with the lowest total, if `reading` is clean and has a higher one.
   better_fit: Reading<Name, Value>?,
 }
@@ -25,7 +27,9 @@ pub fn assess<Name: Copy, Value: Copy + Equal>(
   weight = list_weight(values, fields, doubts)
   reading = gather_reading(values, fields, costs, best_assignment(values, fields, costs, doubts))
   prices = list_prices(values, fields, costs, weight, doubts)
-  unsure_values = find_unsure(prices, reading.places, margin: leeway * weight)
+  verdicts = judge_values(prices, reading.places, margin: leeway * weight)
+  unsure_values = verdicts.filter_map(verdict => verdict.unsure)
+  unsure_records = find_unsure_records(reading.records, verdicts)
 
   // A damaged reading already has the lowest total.
   better_fit = if reading.penalty.damage == 0 {
@@ -34,7 +38,7 @@ pub fn assess<Name: Copy, Value: Copy + Equal>(
     none
   }
 
-  Assessment { reading, unsure_values, better_fit }
+  Assessment { reading, unsure_values, unsure_records, better_fit }
 }
 
 // Of equal totals the one with less damage wins, so this beats every clean reading outright.

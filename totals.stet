@@ -5,7 +5,12 @@
 part of regroup
 
 // The lowest totals of the values from a position on, indexed by `passed`.
-type Rest { position: Size, totals: List<i128> }
+type Rest {
+  position: Size,
+  totals: List<i128>,
+  // The same, if the first of them that isn't skipped joins the open record.
+  joining: List<i128?>,
+}
 
 // The lowest totals of the values up to and including one, indexed by the field that it goes in.
 type Arrivals { joins: List<i128?>, starts: List<i128?> }
@@ -14,6 +19,7 @@ fn Prices.last_rest(self) -> Rest {
   Rest {
     position: @value_count(),
     totals: List.filled_by(@field_count() + 1, passed => @ending(passed)),
+    joining: List.filled(@field_count() + 1, none),
   }
 }
 
@@ -39,7 +45,11 @@ fn Prices.rest_before(self, later: Rest) -> Rest {
     if placed is some(total) { min(total, skipped) } else { skipped }
   })
 
-  Rest { position, totals }
+  joining = List.filled_by(@field_count() + 1, passed => {
+    lower(joined[passed], added(later.joining[passed], @skips[position]))
+  })
+
+  Rest { position, totals, joining }
 }
 
 // `earlier` has the lowest totals of the values before this one, indexed by `passed`.

@@ -1,4 +1,4 @@
-// Finds the values that a close reading puts elsewhere.
+// Finds the values that a close reading puts elsewhere, and the records that one doesn't have.
 
 part of regroup
 
@@ -14,26 +14,67 @@ pub data UnsureValue {
   lead: Int,
 }
 
-// `margin` is the leeway times the weight.
-fn find_unsure(prices: Prices, places: [Place], margin: Int) -> List<UnsureValue> {
+// What the close readings make of one value.
+type Verdict {
+  unsure: UnsureValue?,
+  // Whether one of them has just filled this value's field too, and adds to that record.
+  can_be_joined: Bool,
+}
+
+// Has a verdict for each value. `margin` is the leeway times the weight.
+fn judge_values(prices: Prices, places: [Place], margin: Int) -> List<Verdict> {
   var rests: List<Rest> = [prices.last_rest()]
   for _ in places { rests.push(prices.rest_before(rests[rests.size - 1])) }
   limit = rests[places.size].totals[0] + margin
 
   var earlier = List<i128?>.filled(prices.field_count() + 1, none)
   earlier[0] = 0
-  var unsure = List<UnsureValue>()
+  var verdicts = List<Verdict>()
   for position, place in places {
     later = rests[places.size - position - 1]
     arrivals = prices.arrivals(position, earlier)
     next = prices.totals_after(position, earlier, arrivals)
     junction = Junction { earlier, arrivals, skip: prices.skips[position], later: later.totals }
-    if junction.second_choice(place) is some((second_choice, total)) and total <= limit {
-      kept = junction.total_via(place) else panic("the reading itself gives the value this place")
-      unsure.push(UnsureValue { position, second_choice, lead: Int(total - kept) })
-    }
+    verdicts.push(Verdict {
+      unsure: unsure_value(junction, position, place, limit),
+      can_be_joined: can_be_joined(place, next, later, limit),
+    })
 
     earlier = next
+  }
+
+  verdicts
+}
+
+// `limit` is the highest total that a close reading can have.
+fn unsure_value(junction: Junction, position: Size, place: Place, limit: i128) -> UnsureValue? {
+  (second_choice, total) = try junction.second_choice(place)
+  if total > limit { return none }
+  kept = junction.total_via(place) else panic("the reading itself gives the value this place")
+  UnsureValue { position, second_choice, lead: Int(total - kept) }
+}
+
+fn can_be_joined(place: Place, earlier: [i128?], later: Rest, limit: i128) -> Bool {
+  :starts(field) | :joins(field) = place else return false
+  earlier[field + 1] is some(before)
+    and later.joining[field + 1] is some(after)
+    and before + after <= limit
+}
+
+// A reading has a record if it gives the same places to all the values from its first to its last,
+// even the skipped ones, and lets no later value join it.
+fn find_unsure_records<Name, Value>(
+  records: [Record<Name, Value>],
+  verdicts: [Verdict],
+) -> List<Size> {
+  var unsure = List<Size>()
+  for index, record in records {
+    first = record.cells[0].position
+    last = record.cells[record.cells.size - 1].position
+    if verdicts[first..last + 1].any(verdict => verdict.unsure is not none)
+        or verdicts[last].can_be_joined {
+      unsure.push(index)
+    }
   }
 
   unsure

@@ -26,6 +26,17 @@ fn unsure_value(puzzle: Puzzle, readings: [Rated], position: Size, place: Place)
   UnsureValue { position, second_choice, lead: total - try lowest_with(readings, position, place) }
 }
 
+// Each record's positions, with their fields.
+fn records_of(places: [Place]) -> List<List<(Int, Int)>> {
+  var records = List<List<(Int, Int)>>()
+  for position, place in places {
+    if place is :starts(_) { records.push([]) }
+    if place is :starts(field) | :joins(field) { records[records.size - 1].push((position, field)) }
+  }
+
+  records
+}
+
 fn expect_as_modeled(puzzle: Puzzle, leeways: [Leeway]) {
   all_places = puzzle.readings()
   readings = all_places.map(places => Rated { places, total: puzzle.total_of(places) })
@@ -40,9 +51,17 @@ fn expect_as_modeled(puzzle: Puzzle, leeways: [Leeway]) {
       }
     }
 
+    var unsure_records = List<Size>()
+    for index, record in records_of(plain.places) {
+      if close.any(reading => not records_of(reading.places).has(record)) {
+        unsure_records.push(index)
+      }
+    }
+
     assessment = regroup.assess(puzzle.letters, puzzle.fields(), puzzle.costs(), leeway)
     expect assessment.reading == plain
     expect assessment.unsure_values.map(value => some(value)) == unsure_values
+    expect assessment.unsure_records == unsure_records
     expect assessment.better_fit.map(better => better.places) == better_fit
   }
 }

@@ -1,6 +1,6 @@
 // Checks what a caller gets back against the rules in NOTES.md, without looking at its places.
 import random
-import regroup { Damage, Doubt, Gap, Penalty, Reading }
+import regroup { Damage, Doubt, Gap, Leeway, Penalty, Reading }
 import ./model { Column, Letter, Numbers, Puzzle }
 
 fn expect_every_value_once(puzzle: Puzzle, reading: Reading<Int, Letter>) {
@@ -121,7 +121,11 @@ test "an undamaged table is never called damaged" (puzzle: Puzzle, seed: u64) {
 type Factor = Int where 2 <= it <= 21_845
 
 // The smallest doubts go up to 3, so the largest factor takes them to 65,535.
-test "multiplying all the doubts moves no value" (puzzle: Puzzle, factor: Factor, seed: u64) {
+test "multiplying all the doubts moves no value, and changes nothing that's unsure" (
+  puzzle: Puzzle,
+  factor: Factor,
+  seed: u64,
+) {
   var rng = random.new(seed)
   letters = List.filled_by(30, _ => Letter.all[rng.below(3)])
   plain = Puzzle { ..puzzle.with_numbers(:smallest), letters }
@@ -132,4 +136,11 @@ test "multiplying all the doubts moves no value" (puzzle: Puzzle, factor: Factor
 
   expect regroup.read(letters, scaled.fields(), scaled.costs()).places
     == regroup.read(letters, plain.fields(), plain.costs()).places
+
+  leeway: Leeway = each(0, 1, 3)
+  before = regroup.assess(letters, plain.fields(), plain.costs(), leeway)
+  after = regroup.assess(letters, scaled.fields(), scaled.costs(), leeway)
+  expect after.unsure_records == before.unsure_records
+  expect after.unsure_values.map(value => (value.position, value.second_choice))
+    == before.unsure_values.map(value => (value.position, value.second_choice))
 }

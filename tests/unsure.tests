@@ -11,6 +11,10 @@ fn word(name: Str) -> Field<Str, Str> { Field.new(name, is_word) }
 
 fn number(name: Str) -> Field<Str, Str> { Field.new(name, is_number) }
 
+fn doubt_of_nickname(text: Str) -> Doubt? {
+  if is_word(text) { 10 } else { none }
+}
+
 // A field's own words fit perfectly, and any other word gets the same doubt.
 fn doubt_of_word(word: Str, own_words: Str, doubt: Doubt) -> Doubt? {
   if own_words.words().has(word) { 0 } else { doubt }
@@ -51,6 +55,7 @@ test "a word that fits two fields is unsure" {
   fields = [word("name"), word("city"), number("age")]
   assessment = assess("Ann Oslo 34 Bo 29 Cy Lima 41", fields, leeway: each(0, 1))
   expect assessment.unsure_values == [unsure(3, :starts(1), lead: 0)]
+  expect assessment.unsure_records == [1]
   expect assessment.better_fit is none
 }
 
@@ -58,6 +63,7 @@ test "any of the counts could be the lost one" {
   fields = [word("team"), number("won"), number("drawn"), number("lost")]
   assessment = assess("Reds 3 1 4 Blues 2 5 Greens 0 6 1", fields, leeway: each(0, 1))
   expect assessment.unsure_values == [unsure(5, :joins(2), lead: 0), unsure(6, :joins(3), lead: 0)]
+  expect assessment.unsure_records == [1]
   expect assessment.better_fit is none
 }
 
@@ -65,13 +71,15 @@ test "more leeway makes more unsure, but never a value that every field rejects"
   pasted = "Ann Ann 34 -- Bo 29"
   fields = [word("name"), number("age")]
   strict = assess(pasted, fields, leeway: 0)
-  expect strict.unsure_values.is_empty() and strict.better_fit is none
+  expect strict.unsure_values.is_empty() and strict.unsure_records.is_empty()
 
   usual = regroup.assess(pasted.words().list(), fields)
   expect usual.unsure_values == [unsure(1, :starts(0), lead: 1)]
+  expect usual.unsure_records == [0]
 
   wider = assess(pasted, fields, leeway: 2)
   expect wider.unsure_values == [unsure(0, :skipped, lead: 2), unsure(1, :starts(0), lead: 1)]
+  expect wider.unsure_records == [0]
 
   widest = assess(pasted, fields, leeway: 65_535)
   expect widest.unsure_values
@@ -80,12 +88,14 @@ test "more leeway makes more unsure, but never a value that every field rejects"
       unsure(4, :skipped, lead: 5),
       unsure(5, :starts(1), lead: 4),
     ]
-  expect widest.better_fit is none
+  expect widest.unsure_records == [0, 1]
+  expect [strict, usual, wider, widest].all(assessment => assessment.better_fit is none)
 }
 
 test "a skipped value can be unsure beside a sure record" {
   assessment = assess("Ann 34 34", [word("name"), number("age")], leeway: 1)
   expect assessment.unsure_values == [unsure(2, :starts(1), lead: 1)]
+  expect assessment.reading.records.size == 1 and assessment.unsure_records.is_empty()
   expect assessment.better_fit is none
 }
 
@@ -93,16 +103,25 @@ test "a record is unsure if another value might join it" {
   fields = [word("name"), Field.graded("nickname", doubt_of_word(_, "", 10)).optional()]
   strict = assess("Ann Bo", fields, leeway: 0)
   expect rows_of(strict.reading) == ["Ann", "Bo"]
-  expect strict.unsure_values.is_empty()
+  expect strict.unsure_values.is_empty() and strict.unsure_records.is_empty()
 
   usual = assess("Ann Bo", fields, leeway: 1)
   expect usual.unsure_values == [unsure(1, :joins(1), lead: 10)]
+  expect usual.unsure_records == [0, 1]
   expect usual.better_fit is none
+}
+
+test "so it is if that value lies beyond a skipped one" {
+  fields = [word("name"), Field.graded("nickname", doubt_of_nickname).optional()]
+  assessment = assess("Ann -- -- Bo", fields, leeway: 1)
+  expect assessment.unsure_values == [unsure(3, :joins(1), lead: 10)]
+  expect assessment.unsure_records == [0, 1]
 }
 
 test "fields that share a name count as different" {
   assessment = assess("Ann", [word("name"), word("name")], leeway: 0)
   expect assessment.unsure_values == [unsure(0, :starts(1), lead: 0)]
+  expect assessment.unsure_records == [0]
 }
 
 test "nothing is unsure if there are no values or no fields" {
@@ -110,7 +129,8 @@ test "nothing is unsure if there are no values or no fields" {
     assess("", homes(), leeway: 65_535),
     assess("Ann Ann 34", [], leeway: 65_535),
   ] {
-    expect assessment.unsure_values.is_empty() and assessment.better_fit is none
+    expect assessment.unsure_values.is_empty() and assessment.unsure_records.is_empty()
+    expect assessment.better_fit is none
   }
 }
 
@@ -146,6 +166,7 @@ test "the values between them are unsure, and their leads are negative" {
 
   usual = assess(two_lost_cells, fields, leeway: 1)
   expect usual.unsure_values == [unsure(2, :starts(1), lead: 10 * scale)] + strict.unsure_values
+  expect strict.unsure_records == [1, 2, 3, 4] and usual.unsure_records == [1, 2, 3, 4]
 }
 
 test "a damaged reading that only ties with the clean one is no better fit" {
@@ -159,6 +180,7 @@ test "a damaged reading that only ties with the clean one is no better fit" {
     unsure(3, :starts(0), lead: 0),
   ]
 
+  expect assessment.unsure_records == [0, 1]
   expect assessment.better_fit is none
 }
 
@@ -171,6 +193,7 @@ test "two lost cells are found though they are a thousand rows apart" {
   expect assessment.reading.records.size == 999
   expect assessment.reading.penalty == Penalty { doubt: 19_720 }
   expect assessment.unsure_values.map(value => Int(value.position)) == numbers(6, 1979)
+  expect assessment.unsure_records.map(index => Int(index)) == numbers(3, 989)
 
   better = assessment.better_fit else panic("there's no better fit")
   expect rows_of(better) == rows
