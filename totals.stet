@@ -15,6 +15,21 @@ type Rest {
 // The lowest totals of the values up to and including one, indexed by the field that it goes in.
 type Arrivals { joins: List<i128?>, starts: List<i128?> }
 
+// Rests are worked out backward but used forward, and they'd take several times the memory of
+// `read` if all were kept. So this keeps one in every `stride`, and the few that are due next, with
+// the nearest last. No rest is worked out more than twice if the positions are asked for in order.
+fn Prices.rest_at(self, position: Size, edit kept: List<Rest>) -> Rest {
+  stride = @value_count().isqrt() + 1
+  var rest = kept.pop() else @last_rest()
+  while rest.position > position {
+    before = @rest_before(rest)
+    if rest.position % stride == 0 or rest.position - position < stride { kept.push(rest) }
+    rest = before
+  }
+
+  rest
+}
+
 fn Prices.last_rest(self) -> Rest {
   Rest {
     position: @value_count(),

@@ -23,15 +23,14 @@ type Verdict {
 
 // Has a verdict for each value. `margin` is the leeway times the weight.
 fn judge_values(prices: Prices, places: [Place], margin: Int) -> List<Verdict> {
-  var rests: List<Rest> = [prices.last_rest()]
-  for _ in places { rests.push(prices.rest_before(rests[rests.size - 1])) }
-  limit = rests[places.size].totals[0] + margin
+  var rests = List<Rest>()
+  limit = prices.rest_at(0, edit rests).totals[0] + margin
 
   var earlier = List<i128?>.filled(prices.field_count() + 1, none)
   earlier[0] = 0
   var verdicts = List<Verdict>()
   for position, place in places {
-    later = rests[places.size - position - 1]
+    later = prices.rest_at(position + 1, edit rests)
     arrivals = prices.arrivals(position, earlier)
     next = prices.totals_after(position, earlier, arrivals)
     junction = Junction { earlier, arrivals, skip: prices.skips[position], later: later.totals }
