@@ -8,12 +8,18 @@ const max_price: i128 = 65_535 * 65_535 * max_size
 
 type Price = i128 where 0 <= it <= max_price
 
+// The price of what no reading may do. It's far more than any close reading's total, so the loops
+// needn't treat it specially, which would make them much slower.
+const impossible: i128 = 1 << 80
+
 type Prices {
   doubts: [List<Doubt?>],
   // For each value, the price of skipping it.
   skips: List<Price>,
-  // For each field and for the end of the record, the price of leaving all before it empty.
-  gaps: List<Price>,
+  // For each field, the price of leaving it empty.
+  absences: List<Price>,
+  // For each `passed`, the price of ending the open record, if there is one.
+  endings: List<Price>,
   is_repeatable: List<Bool>,
 }
 
@@ -24,31 +30,21 @@ fn list_prices<Name, Value: Equal>(
   weight: Weight,
   doubts: [List<Doubt?>],
 ) -> Prices {
-  skips = List<Price>.filled_by(values.size, position => {
-    i128(skip_cost(values, costs, position)) * weight
-  })
-
-  var gaps = List<Price>.filled(fields.size + 1, 0)
-  for index, field in fields {
-    gaps[index + 1] = gaps[index] + i128(absence_cost(field, costs)) * weight
+  Prices {
+    doubts,
+    skips: List.filled_by(values.size, at => price_of(skip_cost(values, costs, at), weight)),
+    absences: fields.map(field => price_of(absence_cost(field, costs), weight)),
+    endings: closing_damage(fields, costs).map(damage => price_of(damage, weight)),
+    is_repeatable: fields.map(field => field.is_repeatable),
   }
-
-  Prices { doubts, skips, gaps, is_repeatable: fields.map(field => field.is_repeatable) }
 }
+
+fn price_of(damage: Int, weight: Weight) -> Price { i128(damage) * weight }
 
 fn Prices.value_count(self) -> Size { @skips.size }
 
 fn Prices.field_count(self) -> Size { @is_repeatable.size }
 
-// The price of ending the open record, if there is one.
-fn Prices.ending(self, passed: Size) -> i128 {
-  if passed > 0 { @gaps[@field_count()] - @gaps[passed] } else { 0 }
+fn doubt_price(answer: Doubt?) -> i128 {
+  if answer is some(doubt) { doubt } else { impossible }
 }
-
-// A total is none if no reading goes that way.
-fn lower(a: i128?, b: i128?) -> i128? {
-  first = a else return b
-  if b is some(second) { min(first, second) } else { first }
-}
-
-fn added(total: i128?, price: i128) -> i128? { (try total) + price }

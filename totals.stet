@@ -9,11 +9,11 @@ type Rest {
   position: Size,
   totals: List<i128>,
   // The same, if the first of them that isn't skipped joins the open record.
-  joining: List<i128?>,
+  joining: List<i128>,
 }
 
 // The lowest totals of the values up to and including one, indexed by the field that it goes in.
-type Arrivals { joins: List<i128?>, starts: List<i128?> }
+type Arrivals { joins: List<i128>, starts: List<i128> }
 
 // Rests are worked out backward but used forward, and they'd take several times the memory of
 // `read` if all were kept. So this keeps one in every `stride`, and the few that are due next, with
@@ -33,96 +33,88 @@ fn Prices.rest_at(self, position: Size, edit kept: List<Rest>) -> Rest {
 fn Prices.last_rest(self) -> Rest {
   Rest {
     position: @value_count(),
-    totals: List.filled_by(@field_count() + 1, passed => @ending(passed)),
-    joining: List.filled(@field_count() + 1, none),
+    totals: @endings.map(price => i128(price)),
+    joining: List.filled(@field_count() + 1, impossible),
   }
 }
 
 fn Prices.rest_before(self, later: Rest) -> Rest {
   position = later.position - 1
   doubts = @doubts[position]
+  skip = @skips[position]
+  var totals = later.totals.map(total => skip + total)
+  var joining = later.joining.map(total => skip + total)
 
-  // For each `passed`, the lowest total if the value joins the open record.
-  var joined = List<i128?>.filled(@field_count() + 1, none)
-
-  // The lowest total if it starts a record in one of the fields that are done.
-  var started: i128? = none
+  // The lowest total if the value goes in a field that's done, with those up to it all due.
+  var onward = impossible
   for field in reverse 0..@field_count() {
-    filled = doubts[field].map(doubt => later.totals[field + 1] + doubt)
-    repeated = if @is_repeatable[field] { filled } else { none }
-    joined[field + 1] = lower(repeated, added(started, -@gaps[field + 1]))
-    started = lower(added(filled, @gaps[field]), started)
+    filled = doubt_price(doubts[field]) + later.totals[field + 1]
+    joined = if @is_repeatable[field] { min(filled, onward) } else { onward }
+    totals[field + 1] = min(totals[field + 1], joined)
+    joining[field + 1] = min(joining[field + 1], joined)
+    onward = min(filled, @absences[field] + onward)
   }
 
-  totals = List.filled_by(@field_count() + 1, passed => {
-    skipped = @skips[position] + later.totals[passed]
-    placed = lower(joined[passed], added(started, @ending(passed)))
-    if placed is some(total) { min(total, skipped) } else { skipped }
-  })
-
-  joining = List.filled_by(@field_count() + 1, passed => {
-    lower(joined[passed], added(later.joining[passed], @skips[position]))
-  })
+  for passed in 0..totals.size {
+    totals[passed] = min(totals[passed], @endings[passed] + onward)
+  }
 
   Rest { position, totals, joining }
 }
 
 // `earlier` has the lowest totals of the values before this one, indexed by `passed`.
-fn Prices.arrivals(self, position: Size, earlier: [i128?]) -> Arrivals {
-  var ended: i128? = none
-  for passed, total in earlier { ended = lower(ended, added(total, @ending(passed))) }
+fn Prices.arrivals(self, position: Size, earlier: [i128]) -> Arrivals {
+  // The lowest totals with a field due next, in a new record and in the open one.
+  var in_new = impossible, in_open = impossible
+  for passed, total in earlier { in_new = min(in_new, total + @endings[passed]) }
 
-  var joins = List<i128?>.filled(@field_count(), none), starts = copy joins
-
-  // The lowest total with a record open, and its next value due in this field.
-  var advanced: i128? = none
+  var joins = List.filled(@field_count(), impossible), starts = copy joins
   for field, answer in @doubts[position] {
-    if answer is some(doubt) {
-      repeated = if @is_repeatable[field] { earlier[field + 1] } else { none }
-      joins[field] = added(lower(repeated, advanced), doubt)
-      starts[field] = added(ended, @gaps[field] + doubt)
-    }
-
-    advanced = lower(added(advanced, @gaps[field + 1] - @gaps[field]), earlier[field + 1])
+    joined = if @is_repeatable[field] { min(earlier[field + 1], in_open) } else { in_open }
+    joins[field] = joined + doubt_price(answer)
+    starts[field] = in_new + doubt_price(answer)
+    in_open = min(in_open + @absences[field], earlier[field + 1])
+    in_new += @absences[field]
   }
 
   Arrivals { joins, starts }
 }
 
 // What `earlier` is for the next value.
-fn Prices.totals_after(self, position: Size, earlier: [i128?], arrivals: Arrivals) -> List<i128?> {
+fn Prices.totals_after(self, position: Size, earlier: [i128], arrivals: Arrivals) -> List<i128> {
+  skip = @skips[position]
   List.filled_by(earlier.size, passed => {
-    skipped = added(earlier[passed], @skips[position])
+    skipped = earlier[passed] + skip
     if passed == 0 { return skipped }
-    lower(skipped, lower(arrivals.joins[passed - 1], arrivals.starts[passed - 1]))
+    min(skipped, min(arrivals.joins[passed - 1], arrivals.starts[passed - 1]))
   })
 }
 
 // All that's needed to try one value in each place.
-type Junction { earlier: [i128?], arrivals: Arrivals, skip: Price, later: [i128] }
+type Junction { earlier: [i128], arrivals: Arrivals, skip: Price, later: [i128] }
 
-// The lowest total of a whole reading that gives the value this place, or none if there's none.
-fn Junction.total_via(self, place: Place) -> i128? {
+// The lowest total of a whole reading that gives the value this place.
+fn Junction.total_via(self, place: Place) -> i128 {
   match place {
-    :joins(field) => added(@arrivals.joins[field], @later[field + 1])
-    :starts(field) => added(@arrivals.starts[field], @later[field + 1])
+    :joins(field) => @arrivals.joins[field] + @later[field + 1]
+    :starts(field) => @arrivals.starts[field] + @later[field + 1]
     :skipped => {
-      var lowest: i128? = none
-      for passed, total in @earlier { lowest = lower(lowest, added(total, @later[passed])) }
-      added(lowest, @skip)
+      var lowest = impossible
+      for passed, total in @earlier { lowest = min(lowest, total + @skip + @later[passed]) }
+      lowest
     }
   }
 }
 
-// The other place that allows the lowest total, and that total. It's none if there's no other.
-fn Junction.second_choice(self, chosen: Place) -> (Place, i128)? {
+// The other place that allows the lowest total, and that total, which is impossible if there's
+// none.
+fn Junction.second_choice(self, chosen: Place) -> (Place, i128) {
   field_count = @arrivals.joins.size
-  var best: (Place, i128)? = none
+  var best = (chosen, impossible)
   for rank in 0..2 * field_count + 1 {
     place = place_of_rank(rank, field_count)
-    if place != chosen and @total_via(place) is some(total) {
-      if best is not some((_, lowest)) or total < lowest { best = (place, total) }
-    }
+    total = @total_via(place)
+    if total < best.1 and place != chosen { best = (place, total) }
   }
 
   best

@@ -26,7 +26,7 @@ fn judge_values(prices: Prices, places: [Place], margin: Int) -> List<Verdict> {
   var rests = List<Rest>()
   limit = prices.rest_at(0, edit rests).totals[0] + margin
 
-  var earlier = List<i128?>.filled(prices.field_count() + 1, none)
+  var earlier = List.filled(prices.field_count() + 1, impossible)
   earlier[0] = 0
   var verdicts = List<Verdict>()
   for position, place in places {
@@ -47,17 +47,14 @@ fn judge_values(prices: Prices, places: [Place], margin: Int) -> List<Verdict> {
 
 // `limit` is the highest total that a close reading can have.
 fn unsure_value(junction: Junction, position: Size, place: Place, limit: i128) -> UnsureValue? {
-  (second_choice, total) = try junction.second_choice(place)
+  (second_choice, total) = junction.second_choice(place)
   if total > limit { return none }
-  kept = junction.total_via(place) else panic("the reading itself gives the value this place")
-  UnsureValue { position, second_choice, lead: Int(total - kept) }
+  UnsureValue { position, second_choice, lead: Int(total - junction.total_via(place)) }
 }
 
-fn can_be_joined(place: Place, earlier: [i128?], later: Rest, limit: i128) -> Bool {
+fn can_be_joined(place: Place, earlier: [i128], later: Rest, limit: i128) -> Bool {
   :starts(field) | :joins(field) = place else return false
-  earlier[field + 1] is some(before)
-    and later.joining[field + 1] is some(after)
-    and before + after <= limit
+  earlier[field + 1] + later.joining[field + 1] <= limit
 }
 
 // A reading has a record if it gives the same places to all the values from its first to its last,
