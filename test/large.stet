@@ -1,6 +1,6 @@
 // Reads a long table and a wide one, each of about a million values, with a cell lost here and
 // there, and with both kinds of test. A search that took quadratic time in either size wouldn't
-// finish.
+// finish. Then it assesses tables of the same sizes, in which nearly every value is unsure.
 import regroup { Doubt, Field }
 
 data WrongReading { rows: Int, columns: Int, is_graded: Bool }
@@ -40,9 +40,42 @@ fn read_table(rows: Int, columns: Int, is_graded: Bool) {
   }
 }
 
+data WrongAssessment { rows: Int, columns: Int }
+
+// The second row lacks its first cell, and the last row has only its first. So the list reads as
+// clean, with the cells between them shifted by a field. The better fit skips the lone cell.
+fn assess_table(rows: Int, columns: Int) {
+  lone_cell = (rows - 1) * columns
+  cells = List
+    .filled_by(rows * columns, cell => cell)
+    .filter(cell => cell != columns and cell <= lone_cell)
+  fields =
+    List.filled_by(columns, column => Field.graded(column, doubt_in_column(_, column, columns)))
+  assessment = regroup.assess(cells, fields, leeway: 0)
+  better = assessment.better_fit else fail WrongAssessment { rows, columns }
+
+  var is_right = assessment.reading.damage.is_empty()
+    and better.records.size == rows - 1
+    and better.skipped.map(each => each.value) == [lone_cell]
+  for row, record in better.records {
+    if record.cells.any(cell => cell.value != row * columns + cell.field) { is_right = false }
+  }
+
+  unsure_values = assessment.unsure_values.map(value => Int(value.position))
+  unsure_records = assessment.unsure_records.map(index => Int(index))
+  if not is_right
+      or unsure_values != List.filled_by(lone_cell - columns, at => columns + at)
+      or unsure_records != List.filled_by(rows - 2, at => 1 + at) {
+    fail WrongAssessment { rows, columns }
+  }
+}
+
 fn main() {
   for is_graded in [false, true] {
     read_table(rows: 100_000, columns: 10, is_graded)
     read_table(rows: 10_000, columns: 100, is_graded)
   }
+
+  assess_table(rows: 100_000, columns: 10)
+  assess_table(rows: 10_000, columns: 100)
 }

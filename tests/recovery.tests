@@ -91,3 +91,25 @@ test "so it is if they only doubt each other's values, unless the faults cancel 
     expect reading.damage == table.damage
   }
 }
+
+test "where they cancel out, each wrong record is unsure, and the better fit is the table" (
+  width: Width,
+  mishaps: List<Mishap>,
+  doubt: SomeDoubt,
+) {
+  // More lost cells make up a whole number of rows.
+  var losses = mishaps.filter(mishap => mishap is not :stray(_))
+  while damaged_table(width, losses, whole_rows: 3).values.size % width != 0 {
+    losses.push(:lost(0))
+  }
+
+  table = damaged_table(width, losses, whole_rows: 3)
+  fields =
+    List.filled_by(width, column => Field.graded(column, doubt_in_column(_, column, width, doubt)))
+  assessment = regroup.assess(table.values, fields, leeway: 0)
+  expect assessment.reading.damage.is_empty()
+  expect assessment.better_fit.map(rows_of) == if losses.is_empty() { none } else { table.rows }
+  for index, row in rows_of(assessment.reading) {
+    expect table.rows.has(row) or assessment.unsure_records.has(index)
+  }
+}

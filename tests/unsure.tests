@@ -1,6 +1,6 @@
 // Lists that a user might paste, and what `assess` should say about each.
 import regroup {
-  Assessment, Damage, Doubt, Field, Gap, Leeway, Penalty, Place, Reading, UnsureValue,
+  Assessment, Costs, Damage, Doubt, Field, Gap, Leeway, Penalty, Place, Reading, UnsureValue,
 }
 
 fn is_word(text: Str) -> Bool { text.bytes.all(byte => byte.is_letter()) }
@@ -199,4 +199,14 @@ test "two lost cells are found though they are a thousand rows apart" {
   expect rows_of(better) == rows
   expect better.damage
     == [missing("city", record: 3, position: 7), missing("name", record: 990, position: 1979)]
+}
+
+test "the highest costs, doubts and leeway give exact leads" {
+  costs = Costs { missing: 65_535, stray: 65_535, duplicate: 65_535 }
+  assessment = regroup.assess(["Oslo", "Ann"], homes(65_535), costs, leeway: 65_535)
+  expect assessment.unsure_values.is_empty()
+
+  fields = [homes(65_535)[0], homes(65_535)[1].optional()]
+  lone = regroup.assess(["Ann"], fields, costs, leeway: 65_535)
+  expect lone.unsure_values == [unsure(0, :skipped, lead: 65_535 * 65_535)]
 }
