@@ -22,6 +22,23 @@ pub fn assess<Name: Copy, Value: Copy + Equal>(
   costs: Costs = Costs {},
   leeway: Leeway = 1,
 ) -> Assessment<Name, Value> {
+  claim terminates
+  claim if succeeds { run_test.calls.size == values.size * fields.size }
+
+  // Asking never changes the reading.
+  claim if read(values, fields, costs) returns plain { identical(result.reading, plain) }
+
+  // There's a better fit exactly when some reading has a lower total. That only happens to a clean
+  // reading.
+  claim (result.better_fit is none)
+    == has_lowest_total(values, fields, costs, result.reading.places)
+  claim if result.better_fit is some(better) {
+    result.reading.damage.is_empty()
+      and not better.damage.is_empty()
+      and is_reading_of(values, fields, costs, better)
+      and is_first_by_total(values, fields, costs, better.places)
+  }
+
   check_sizes(values.size, fields.size)
   doubts = run_tests(values, fields)
   weight = list_weight(values, fields, doubts)
@@ -50,7 +67,17 @@ fn cheapest_if_damaged<Name: Copy, Value: Copy + Equal>(
   take doubts: List<List<Doubt?>>,
 ) -> Reading<Name, Value>? {
   proved require values.size <= max_size and fields.size <= max_size
-  proved require are_doubts_of(values, fields, doubts)
+  proved require are_doubts_of(values, fields, doubts) and weight == weight_of(values, fields)
+  claim if result is some(cheapest) {
+    cheapest.penalty.damage > 0
+      and is_reading_of(values, fields, costs, cheapest)
+      and is_first_by_total(values, fields, costs, cheapest.places)
+  } else {
+    any clean: List<Place> {
+      score_of(values, fields, costs, clean).damage == 0
+        and is_first_by_total(values, fields, costs, clean)
+    }
+  }
 
   cheapest = cheapest_assignment(values, fields, costs, weight, doubts)
   if cheapest.penalty.damage == 0 { none } else { gather_reading(values, fields, costs, cheapest) }

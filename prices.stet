@@ -30,6 +30,8 @@ fn list_prices<Name, Value: Equal>(
   weight: Weight,
   doubts: [List<Doubt?>],
 ) -> Prices {
+  proved require values.size <= max_size and fields.size <= max_size
+
   Prices {
     doubts,
     skips: List.filled_by(values.size, at => price_of(skip_cost(values, costs, at), weight)),

@@ -3,7 +3,18 @@
 
 pub module
 
-part assessment, clean, damage, doubts, faults, field, penalty, prices, reading, rules, search
+part assessment
+part clean
+part close
+part damage
+part doubts
+part faults
+part field
+part penalty
+part prices
+part reading
+part rules
+part search
 part totals, unsure
 part proofs/choices, proofs/clean, proofs/least, proofs/reports, proofs/scale, proofs/ties
 
