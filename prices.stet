@@ -3,9 +3,11 @@
 
 part of regroup
 
-// Enough for every field to be missing, at the highest cost and weight.
-const max_price: i128 = 65_535 * 65_535 * max_size
+// One fault at the highest cost and weight, and one for each of the most fields there can be.
+const max_fault_price = 65_535 * 65_535
+const max_price: i128 = max_fault_price * max_size
 
+type FaultPrice = i128 where 0 <= it <= max_fault_price
 type Price = i128 where 0 <= it <= max_price
 
 // The price of what no reading may do. It's far more than any close reading's total, so the loops
@@ -15,13 +17,16 @@ const impossible: i128 = 1 << 80
 type Prices {
   doubts: [List<Doubt?>],
   // For each value, the price of skipping it.
-  skips: List<Price>,
+  skips: List<FaultPrice>,
   // For each field, the price of leaving it empty.
-  absences: List<Price>,
+  absences: List<FaultPrice>,
   // For each `passed`, the price of ending the open record, if there is one.
   endings: List<Price>,
   is_repeatable: List<Bool>,
 }
+  claim @doubts.size == @skips.size <= max_size
+  claim @is_repeatable.size == @absences.size <= max_size and @endings.size == @absences.size + 1
+  claim every row in @doubts { row.size == @absences.size }
 
 fn list_prices<Name, Value: Equal>(
   values: [Value],
@@ -31,6 +36,7 @@ fn list_prices<Name, Value: Equal>(
   doubts: [List<Doubt?>],
 ) -> Prices {
   proved require values.size <= max_size and fields.size <= max_size
+  proved require are_doubts_of(values, fields, doubts) and weight <= 65_535
 
   Prices {
     doubts,
@@ -41,11 +47,16 @@ fn list_prices<Name, Value: Equal>(
   }
 }
 
-fn price_of(damage: Int, weight: Weight) -> Price { i128(damage) * weight }
+fn price_of(damage: Int, weight: Weight) -> Price {
+  proved require 0 <= damage <= 65_535 * max_size and weight <= 65_535
+  claim result == damage * weight and (damage > 65_535 or result <= max_fault_price)
+
+  i128(damage) * weight
+}
 
 fn Prices.value_count(self) -> Size { @skips.size }
 
-fn Prices.field_count(self) -> Size { @is_repeatable.size }
+fn Prices.field_count(self) -> Size { @absences.size }
 
 fn doubt_price(answer: Doubt?) -> i128 {
   if answer is some(doubt) { doubt } else { impossible }

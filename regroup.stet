@@ -17,6 +17,7 @@ part rules
 part search
 part totals, unsure
 part proofs/choices, proofs/clean, proofs/least, proofs/reports, proofs/scale, proofs/ties
+part proofs/totals
 
 // Returns the clean reading with the least doubt. If none is clean, it returns the reading with the
 // lowest total, which is its damage times the list's weight, plus its doubt. The weight is the

@@ -23,6 +23,8 @@ type Verdict {
 
 // Has a verdict for each value. `margin` is the leeway times the weight.
 fn judge_values(prices: Prices, places: [Place], margin: Int) -> List<Verdict> {
+  proved require places.size == prices.skips.size, every place in places { prices.has_place(place) }
+
   var rests = List<Rest>()
   limit = prices.rest_at(0, edit rests).totals[0] + margin
 
@@ -30,12 +32,15 @@ fn judge_values(prices: Prices, places: [Place], margin: Int) -> List<Verdict> {
   earlier[0] = 0
   var verdicts = List<Verdict>()
   for position, place in places {
+    invariant prices.are_priors(position, earlier) and prices.are_rests(rests, position + 1)
+
     later = prices.rest_at(position + 1, edit rests)
     arrivals = prices.arrivals(position, earlier)
     next = prices.totals_after(position, earlier, arrivals)
-    junction = Junction { earlier, arrivals, skip: prices.skips[position], later: later.totals }
+    skipped = prices.total_if_skipped(earlier, later)
+    junction = Junction { position, arrivals, later: later.totals, skipped }
     verdicts.push(Verdict {
-      unsure: unsure_value(junction, position, place, limit),
+      unsure: unsure_value(prices, junction, place, limit),
       can_be_joined: can_be_joined(place, next, later, limit),
     })
 
@@ -46,10 +51,13 @@ fn judge_values(prices: Prices, places: [Place], margin: Int) -> List<Verdict> {
 }
 
 // `limit` is the highest total that a close reading can have.
-fn unsure_value(junction: Junction, position: Size, place: Place, limit: i128) -> UnsureValue? {
-  (second_choice, total) = junction.second_choice(place)
+fn unsure_value(prices: Prices, junction: Junction, place: Place, limit: i128) -> UnsureValue? {
+  proved require prices.is_junction(junction), prices.has_place(place)
+
+  (second_choice, total) = prices.second_choice(junction, place)
   if total > limit { return none }
-  UnsureValue { position, second_choice, lead: Int(total - junction.total_via(place)) }
+  lead = Int(total - prices.total_via(junction, place))
+  UnsureValue { position: junction.position, second_choice, lead }
 }
 
 fn can_be_joined(place: Place, earlier: [i128], later: Rest, limit: i128) -> Bool {
