@@ -28,6 +28,16 @@ pub fn assess<Name: Copy, Value: Copy + Equal>(
   // Asking never changes the reading.
   claim if read(values, fields, costs) returns plain { identical(result.reading, plain) }
 
+  // The unsure values are just those that some close reading puts elsewhere, in order.
+  claim result.unsure_values.map(unsure => Int(unsure.position))
+    == range_list(0, values.size).filter(position => {
+      is_unsure_value(values, fields, costs, leeway, result.reading.places, position)
+    })
+
+  claim every unsure in result.unsure_values {
+    has_second_choice(values, fields, costs, result.reading.places, unsure)
+  }
+
   // There's a better fit exactly when some reading has a lower total. That only happens to a clean
   // reading.
   claim (result.better_fit is none)
@@ -43,10 +53,8 @@ pub fn assess<Name: Copy, Value: Copy + Equal>(
   doubts = run_tests(values, fields)
   weight = list_weight(values, fields, doubts)
   reading = gather_reading(values, fields, costs, best_assignment(values, fields, costs, doubts))
-  prices = list_prices(values, fields, costs, weight, doubts)
-  verdicts = judge_values(prices, reading.places, margin: leeway * weight)
-  unsure_values = verdicts.filter_map(verdict => verdict.unsure)
-  unsure_records = find_unsure_records(reading.records, verdicts)
+  (unsure_values, unsure_records) =
+    find_unsure(values, fields, costs, leeway, weight, doubts, reading)
 
   // A damaged reading already has the lowest total.
   better_fit = if reading.penalty.damage == 0 {

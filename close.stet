@@ -41,3 +41,87 @@ pub spec fn is_first_by_total<Name, Value: Equal>(
     }
   }
 }
+
+pub spec fn is_close<Name, Value: Equal>(
+  values: [Value],
+  fields: [Field<Name, Value>],
+  costs: Costs,
+  leeway: Leeway,
+  places: [Place],
+) -> Bool {
+  opaque
+
+  is_allowed(values, fields, places) and every other: List<Place> {
+    if is_allowed(values, fields, other) {
+      total_of(values, fields, costs, places)
+        <= total_of(values, fields, costs, other) + leeway * weight_of(values, fields)
+    }
+  }
+}
+
+// Whether some close reading gives a value another place.
+pub spec fn is_unsure_value<Name, Value: Equal>(
+  values: [Value],
+  fields: [Field<Name, Value>],
+  costs: Costs,
+  leeway: Leeway,
+  places: [Place],
+  position: Int,
+) -> Bool {
+  opaque
+
+  any other: List<Place> {
+    is_close(values, fields, costs, leeway, other) and other.get(position) != places.get(position)
+  }
+}
+
+// Whether an unsure value has the right second choice and lead.
+pub spec fn has_second_choice<Name, Value: Equal>(
+  values: [Value],
+  fields: [Field<Name, Value>],
+  costs: Costs,
+  places: [Place],
+  unsure: UnsureValue,
+) -> Bool {
+  opaque
+
+  any kept: List<Place> {
+    any moved: List<Place> {
+      are_rivals(values, fields, costs, places, unsure, kept, moved)
+    }
+  }
+}
+
+// Whether `kept` is the best reading that leaves a value where it is, `moved` is the best that
+// doesn't, and those give the value its second choice and its lead.
+spec fn are_rivals<Name, Value: Equal>(
+  values: [Value],
+  fields: [Field<Name, Value>],
+  costs: Costs,
+  places: [Place],
+  unsure: UnsureValue,
+  kept: [Place],
+  moved: [Place],
+) -> Bool {
+  position = unsure.position
+  kept_total = total_of(values, fields, costs, kept)
+  moved_total = total_of(values, fields, costs, moved)
+  position < places.size == values.size
+    and is_allowed(values, fields, kept)
+    and is_allowed(values, fields, moved)
+    and kept[position] == places[position]
+    and moved[position] != places[position]
+    and unsure.second_choice == moved[position]
+    and unsure.lead == moved_total - kept_total
+    and every other: List<Place> {
+      if is_allowed(values, fields, other) {
+        total = total_of(values, fields, costs, other)
+        if other[position] == places[position] {
+          kept_total <= total
+        } else {
+          moved_total < total
+            or (moved_total == total and not other[position].is_preferred_to(moved[position]))
+        }
+      }
+    }
+}

@@ -36,7 +36,8 @@ fn list_prices<Name, Value: Equal>(
   doubts: [List<Doubt?>],
 ) -> Prices {
   proved require values.size <= max_size and fields.size <= max_size
-  proved require are_doubts_of(values, fields, doubts) and weight <= 65_535
+  proved require are_doubts_of(values, fields, doubts) and weight == weight_of(values, fields)
+  claim are_prices_of(values, fields, costs, result)
 
   Prices {
     doubts,
