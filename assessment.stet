@@ -27,6 +27,7 @@ pub fn assess<Name: Copy, Value: Copy + Equal>(
 
   // Asking never changes the reading.
   claim if read(values, fields, costs) returns plain { identical(result.reading, plain) }
+  claim is_reading_of(values, fields, costs, result.reading)
 
   // The unsure values are just those that some close reading puts elsewhere, in order.
   claim result.unsure_values.map(unsure => Int(unsure.position))
@@ -37,6 +38,12 @@ pub fn assess<Name: Copy, Value: Copy + Equal>(
   claim every unsure in result.unsure_values {
     has_second_choice(values, fields, costs, result.reading.places, unsure)
   }
+
+  // The unsure records are just those that some close reading doesn't have, in order.
+  claim result.unsure_records.map(index => Int(index))
+    == range_list(0, result.reading.records.size).filter(index => {
+      is_unsure_record(values, fields, costs, leeway, result.reading.places, index)
+    })
 
   // There's a better fit exactly when some reading has a lower total. That only happens to a clean
   // reading.

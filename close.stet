@@ -125,3 +125,38 @@ spec fn are_rivals<Name, Value: Equal>(
       }
     }
 }
+
+// Whether some close reading doesn't have a record, which is given by its index.
+pub spec fn is_unsure_record<Name, Value: Equal>(
+  values: [Value],
+  fields: [Field<Name, Value>],
+  costs: Costs,
+  leeway: Leeway,
+  places: [Place],
+  record: Int,
+) -> Bool {
+  opaque
+
+  any other: List<Place> {
+    is_close(values, fields, costs, leeway, other) and not has_record(other, places, record)
+  }
+}
+
+// Whether another reading has a record, at any index, with the same positions in the same fields.
+spec fn has_record(other: [Place], places: [Place], record: Int) -> Bool {
+  opaque
+
+  any index in 0..started_before(other, other.size) { is_same_record(other, index, places, record) }
+}
+
+spec fn is_same_record(other: [Place], index: Int, places: [Place], record: Int) -> Bool {
+  every position in 0..places.size {
+    field_in(other, index, position) == field_in(places, record, position)
+  }
+}
+
+// The field that a value has in a record, or none if it isn't in that record.
+spec fn field_in(places: [Place], record: Int, position: Int) -> Int? {
+  slot = try slot_of(places, position)
+  if slot.record == record { slot.field } else { none }
+}

@@ -45,6 +45,7 @@ fn gather_reading<Name: Copy, Value: Copy + Equal>(
   proved require assignment.penalty.score() == score_of(values, fields, costs, assignment.places)
   claim result.places == assignment.places and result.penalty == assignment.penalty
   claim is_reading_of(values, fields, costs, result)
+  claim every record in result.records { ends_at_last(record) }
 
   Assignment { places, penalty } = take assignment
   records = gather_records(values, fields, places)
@@ -63,6 +64,7 @@ fn gather_records<Name: Copy, Value: Copy>(
   proved require is_allowed(values, fields, places)
   claim are_records_of(values, fields, places, result)
   claim are_numbered(places, places.size, result)
+  claim every record in result { ends_at_last(record) }
   claim every record in result { is_in_field_order(fields, places, record) }
   claim result.sum(record => record.cells.size) == places.count(place => place is not :skipped)
   claim every record in result {
@@ -74,6 +76,10 @@ fn gather_records<Name: Copy, Value: Copy>(
     invariant cell_positions(records) == placed_positions(places, position)
     invariant every record in records { is_record_of(values, fields, places, record) }
     invariant are_numbered(places, position, records)
+    invariant every record in records {
+      ends_at_last(record) and every cell in record.cells { cell.position < position }
+    }
+
     invariant (records.size > 0) == (passed_before(places, position) > 0)
     invariant every record in records { is_in_field_order(fields, places, record) }
     invariant if records.last() is some(open) {

@@ -102,8 +102,8 @@ spec fn is_multiple(answer: Doubt?, scaled: Doubt?, factor: Int) -> Bool {
   scaled is some(product) and product == doubt * factor
 }
 
-// Whether a reading keeps the rules that any reading keeps, whatever it costs. These are the claims
-// of `read` that don't compare it with another.
+// Whether a reading keeps the rules that any reading keeps, whatever it costs. That covers all the
+// claims of `read` that don't compare it with another.
 pub spec fn is_reading_of<Name, Value: Equal>(
   values: [Value],
   fields: [Field<Name, Value>],
@@ -114,6 +114,7 @@ pub spec fn is_reading_of<Name, Value: Equal>(
   faults = faults_of(values, fields, places)
   is_allowed(values, fields, places)
     and are_records_of(values, fields, places, reading.records)
+    and are_numbered(places, places.size, reading.records)
     and are_skipped_by(values, places, reading.skipped)
     and reading.penalty.score() == score_of(values, fields, costs, places)
     and cost_of_damage(reading.damage, costs) == reading.penalty.damage

@@ -35,12 +35,17 @@ fn find_unsure<Name, Value: Equal>(
   proved require values.size <= max_size and fields.size <= max_size
   proved require are_doubts_of(values, fields, doubts) and weight == weight_of(values, fields)
   proved require is_winner(values, fields, costs, places)
+  proved require is_reading_of(values, fields, costs, reading)
+  proved require every record in reading.records { ends_at_last(record) }
   claim result.0.map(unsure => Int(unsure.position))
     == range_list(0, values.size).filter(position => {
       is_unsure_value(values, fields, costs, leeway, places, position)
     })
 
   claim every unsure in result.0 { has_second_choice(values, fields, costs, places, unsure) }
+  claim result.1.map(index => Int(index)) == range_list(0, reading.records.size).filter(index => {
+    is_unsure_record(values, fields, costs, leeway, places, index)
+  })
 
   prices = list_prices(values, fields, costs, weight, doubts)
   proof winner_could_win(values, fields, costs, prices, places)
@@ -70,7 +75,22 @@ fn find_unsure<Name, Value: Equal>(
     if verdict.unsure is some(unsure) { unsure_values.push(unsure) }
   }
 
-  (unsure_values, find_unsure_records(reading.records, verdicts))
+  var unsure_records = List<Size>()
+  for index, record in reading.records {
+    invariant unsure_records.map(each => Int(each)) == range_list(0, index).filter(done => {
+      is_unsure_record(values, fields, costs, leeway, places, done)
+    })
+
+    proof cells_give_the_span(values, fields, places, reading.records, index)
+    first = record.cells[0].position
+    last = record.cells[record.cells.size - 1].position
+    proof unsure_record_is_flagged(
+      values, fields, costs, leeway, prices, places, verdicts, index, first, last,
+    )
+    if is_in_doubt(verdicts, first, last) { unsure_records.push(index) }
+  }
+
+  (unsure_values, unsure_records)
 }
 
 // Has a verdict for each value. `margin` is the leeway times the weight.
@@ -132,19 +152,10 @@ fn can_be_joined(prices: Prices, place: Place, earlier: [i128], later: Rest, lim
 
 // A reading has a record if it gives the same places to all the values from its first to its last,
 // even the skipped ones, and lets no later value join it.
-fn find_unsure_records<Name, Value>(
-  records: [Record<Name, Value>],
-  verdicts: [Verdict],
-) -> List<Size> {
-  var unsure = List<Size>()
-  for index, record in records {
-    first = record.cells[0].position
-    last = record.cells[record.cells.size - 1].position
-    if verdicts[first..last + 1].any(verdict => verdict.unsure is not none)
-        or verdicts[last].can_be_joined {
-      unsure.push(index)
-    }
-  }
+fn is_in_doubt(verdicts: [Verdict], first: Size, last: Size) -> Bool {
+  proved require first <= last < verdicts.size
+  claim result == is_flagged(verdicts, first, last)
 
-  unsure
+  verdicts[last].can_be_joined
+    or verdicts[first..last + 1].any(verdict => verdict.unsure is not none)
 }

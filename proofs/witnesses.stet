@@ -103,6 +103,29 @@ spec fn Prices.finished(self, start: [Place]) -> [Place] {
   @finished(@extended(start, @best_place(start.size, passed_before(start, start.size))))
 }
 
+// The same, if the next value that isn't skipped has to join the open record.
+spec fn Prices.finished_by_joining(self, start: [Place]) -> [Place] {
+  opaque
+
+  spec joining = @joining(start.size, passed_before(start, start.size))
+
+  require @is_route(start), joining < impossible
+
+  claim @is_whole(result)
+    and every position in 0..start.size { result[position] == start[position] }
+  claim @total(result) == @spent(start, start.size) + joining and joins_next(result, start.size)
+
+  decreases @skips.size - start.size
+
+  proof passed_is_in_range(self, start, start.size)
+  passed = passed_before(start, start.size)
+  if @joining(start.size, passed) == @joined(start.size, passed) {
+    @finished(@extended(start, @best_join(start.size, passed)))
+  } else {
+    @finished_by_joining(@extended(start, :skipped))
+  }
+}
+
 // The `passed` that gives `open` its total.
 spec fn Prices.best_to_join(self, position: Int, field: Int) -> Int {
   claim if @open(position, field) < impossible {
