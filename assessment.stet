@@ -28,22 +28,20 @@ pub fn assess<Name: Copy, Value: Copy + Equal>(
   // Asking never changes the reading.
   claim if read(values, fields, costs) returns plain { identical(result.reading, plain) }
   claim is_reading_of(values, fields, costs, result.reading)
+  claim every other: List<Place> { beats(values, fields, costs, result.reading.places, other) }
 
   // The unsure values are just those that some close reading puts elsewhere, in order.
   claim result.unsure_values.map(unsure => Int(unsure.position))
-    == range_list(0, values.size).filter(position => {
-      is_unsure_value(values, fields, costs, leeway, result.reading.places, position)
-    })
+    == unsure_positions(values, fields, costs, leeway, result.reading.places, values.size)
 
   claim every unsure in result.unsure_values {
     has_second_choice(values, fields, costs, result.reading.places, unsure)
   }
 
   // The unsure records are just those that some close reading doesn't have, in order.
-  claim result.unsure_records.map(index => Int(index))
-    == range_list(0, result.reading.records.size).filter(index => {
-      is_unsure_record(values, fields, costs, leeway, result.reading.places, index)
-    })
+  claim result.unsure_records.map(index => Int(index)) == unsure_indexes(
+    values, fields, costs, leeway, result.reading.places, result.reading.records.size,
+  )
 
   // There's a better fit exactly when some reading has a lower total. That only happens to a clean
   // reading.
@@ -70,6 +68,8 @@ pub fn assess<Name: Copy, Value: Copy + Equal>(
     none
   }
 
+  // This step keeps the proof quick.
+  prove if reading.penalty.damage > 0 { has_lowest_total(values, fields, costs, reading.places) }
   Assessment { reading, unsure_values, unsure_records, better_fit }
 }
 
@@ -87,10 +87,13 @@ fn cheapest_if_damaged<Name: Copy, Value: Copy + Equal>(
     cheapest.penalty.damage > 0
       and is_reading_of(values, fields, costs, cheapest)
       and is_first_by_total(values, fields, costs, cheapest.places)
-  } else {
-    any clean: List<Place> {
-      score_of(values, fields, costs, clean).damage == 0
-        and is_first_by_total(values, fields, costs, clean)
+  }
+
+  claim if result is none {
+    every places: List<Place> {
+      if is_winner(values, fields, costs, places) {
+        has_lowest_total(values, fields, costs, places)
+      }
     }
   }
 

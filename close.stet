@@ -59,6 +59,30 @@ pub spec fn is_close<Name, Value: Equal>(
   }
 }
 
+pub spec fn unsure_positions<Name, Value: Equal>(
+  values: [Value],
+  fields: [Field<Name, Value>],
+  costs: Costs,
+  leeway: Leeway,
+  places: [Place],
+  end: Int,
+) -> [Int] {
+  range_list(0, end)
+    .filter(position => is_unsure_value(values, fields, costs, leeway, places, position))
+}
+
+pub spec fn unsure_indexes<Name, Value: Equal>(
+  values: [Value],
+  fields: [Field<Name, Value>],
+  costs: Costs,
+  leeway: Leeway,
+  places: [Place],
+  end: Int,
+) -> [Int] {
+  range_list(0, end)
+    .filter(record => is_unsure_record(values, fields, costs, leeway, places, record))
+}
+
 // Whether some close reading gives a value another place.
 pub spec fn is_unsure_value<Name, Value: Equal>(
   values: [Value],

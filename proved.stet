@@ -4,7 +4,7 @@
 // guards again for its own types, and that fails for some.
 must only panic explicitly
 
-import ./regroup { Costs, Damage, Doubt, Field, Reading, Record }
+import ./regroup { Assessment, Costs, Damage, Doubt, Field, Leeway, Reading, Record }
 
 // What a caller says about one field.
 pub data Column { name: Int, accepts: fn(Int) -> Bool, is_optional: Bool, is_repeatable: Bool }
@@ -32,6 +32,20 @@ pub fn read_any_list(values: [Int], fields: [Field<Int, Int>], costs: Costs) -> 
   regroup.read(values, fields, costs)
 }
 
+// So does `assess`, for a list that's just as long.
+pub fn assess_any_list(
+  values: [Int],
+  fields: [Field<Int, Int>],
+  costs: Costs,
+  leeway: Leeway,
+) -> Assessment<Int, Int> {
+  require values.size <= 35_000_000_000_000 and fields.size <= 35_000_000_000_000
+  claim never panics
+  claim terminates
+
+  regroup.assess(values, fields, costs, leeway)
+}
+
 // A caller's test may be slow, so it runs once for each value, whichever kind of field has it.
 // `read`'s own count only sees the calls that go through `run_test`.
 pub fn read_with_both_kinds(
@@ -45,6 +59,50 @@ pub fn read_with_both_kinds(
   }
 
   regroup.read(values, [field_from_table(0, doubts), Field.new(1, is_among(_, accepted))], costs)
+}
+
+pub fn assess_with_both_kinds(
+  values: [Int],
+  doubts: Map<Int, Doubt>,
+  accepted: Set<Int>,
+  costs: Costs,
+  leeway: Leeway,
+) -> Assessment<Int, Int> {
+  claim if succeeds {
+    look_up.calls.size == values.size and is_among.calls.size == values.size
+  }
+
+  fields = [field_from_table(0, doubts), Field.new(1, is_among(_, accepted))]
+  regroup.assess(values, fields, costs, leeway)
+}
+
+// Multiplying all the doubts by the same positive whole number doesn't change what's unsure. This
+// isn't beside `assess`, since there it fails to prove in a program that only calls `read`.
+pub proof fn scaling_changes_nothing_unsure(
+  values: [Int],
+  fields: [Field<Int, Int>],
+  scaled: [Field<Int, Int>],
+  costs: Costs,
+  leeway: Leeway,
+  factor: Int,
+) {
+  require regroup.are_scaled(values, fields, scaled, factor)
+  claim if regroup.assess(values, fields, costs, leeway) returns first {
+    if regroup.assess(values, scaled, costs, leeway) returns second {
+      first.unsure_records.map(index => Int(index))
+          == second.unsure_records.map(index => Int(index))
+        and first.unsure_values.map(unsure => Int(unsure.position))
+          == second.unsure_values.map(unsure => Int(unsure.position))
+    }
+  }
+
+  if regroup.assess(values, fields, costs, leeway) returns first {
+    if regroup.assess(values, scaled, costs, leeway) returns second {
+      regroup.scaling_keeps_unsure(
+        values, fields, scaled, costs, leeway, factor, first.reading.places, second.reading.places,
+      )
+    }
+  }
 }
 
 // Describes one field, and reads a list with it between any others that have different names.

@@ -24,9 +24,9 @@ fn Prices.rest_at(self, position: Size, edit kept: List<Rest>) -> Rest {
 
   stride = @value_count().isqrt() + 1
   var rest = kept.pop() else @last_rest()
-  while rest.position > position {
-    invariant @is_rest(rest) and rest.position >= position and @are_rests(kept, rest.position + 1)
-    decreases rest.position
+  nearest = rest.position
+  for done in reverse position..nearest {
+    invariant @is_rest(rest) and rest.position == done and @are_rests(kept, done + 1)
 
     before = @rest_before(rest)
     if rest.position % stride == 0 or rest.position - position < stride { kept.push(rest) }

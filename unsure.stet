@@ -38,14 +38,11 @@ fn find_unsure<Name, Value: Equal>(
   proved require is_reading_of(values, fields, costs, reading)
   proved require every record in reading.records { ends_at_last(record) }
   claim result.0.map(unsure => Int(unsure.position))
-    == range_list(0, values.size).filter(position => {
-      is_unsure_value(values, fields, costs, leeway, places, position)
-    })
+    == unsure_positions(values, fields, costs, leeway, places, values.size)
 
   claim every unsure in result.0 { has_second_choice(values, fields, costs, places, unsure) }
-  claim result.1.map(index => Int(index)) == range_list(0, reading.records.size).filter(index => {
-    is_unsure_record(values, fields, costs, leeway, places, index)
-  })
+  claim result.1.map(index => Int(index))
+    == unsure_indexes(values, fields, costs, leeway, places, reading.records.size)
 
   prices = list_prices(values, fields, costs, weight, doubts)
   proof winner_could_win(values, fields, costs, prices, places)
@@ -77,9 +74,8 @@ fn find_unsure<Name, Value: Equal>(
 
   var unsure_records = List<Size>()
   for index, record in reading.records {
-    invariant unsure_records.map(each => Int(each)) == range_list(0, index).filter(done => {
-      is_unsure_record(values, fields, costs, leeway, places, done)
-    })
+    invariant unsure_records.map(each => Int(each))
+      == unsure_indexes(values, fields, costs, leeway, places, index)
 
     proof cells_give_the_span(values, fields, places, reading.records, index)
     first = record.cells[0].position

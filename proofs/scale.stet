@@ -171,3 +171,131 @@ spec fn beats<Name, Value: Equal>(
       true
     }
 }
+
+proof fn scaling_keeps_margin(
+  a: Score,
+  b: Score,
+  leeway: Int,
+  weight: Int,
+  scaled_weight: Int,
+  factor: Int,
+) {
+  require factor >= 1
+  require scaled_weight == weight * factor
+    or (scaled_weight == weight and a.doubt == 0 and b.doubt == 0)
+  claim (a.total(weight) <= b.total(weight) + leeway * weight)
+    == (a.scaled(factor).total(scaled_weight)
+      <= b.scaled(factor).total(scaled_weight) + leeway * scaled_weight)
+}
+
+proof fn the_same_are_close<Name, Value: Equal>(
+  values: [Value],
+  fields: [Field<Name, Value>],
+  scaled: [Field<Name, Value>],
+  costs: Costs,
+  leeway: Leeway,
+  factor: Int,
+  places: [Place],
+) {
+  require are_scaled(values, fields, scaled, factor), places.size == values.size
+  claim is_close(values, scaled, costs, leeway, places)
+    == is_close(values, fields, costs, leeway, places)
+
+  weight = weight_of(values, fields)
+  scaled_weight = weight_of(values, scaled)
+  reading_is_scaled(values, fields, scaled, costs, factor, places)
+  weight_is_scaled(values, fields, scaled, factor)
+  prove every other: List<Place> {
+    if other.size == values.size {
+      is_allowed(values, scaled, other) == is_allowed(values, fields, other)
+        and (total_of(values, fields, costs, places)
+            <= total_of(values, fields, costs, other) + leeway * weight)
+          == (total_of(values, scaled, costs, places)
+            <= total_of(values, scaled, costs, other) + leeway * scaled_weight)
+    }
+  } by {
+    reading_is_scaled(values, fields, scaled, costs, factor, other)
+    if has_no_doubt(values, fields) {
+      no_doubt_is_placed(values, fields, costs, places, values.size)
+      no_doubt_is_placed(values, fields, costs, other, values.size)
+    }
+
+    a = score_of(values, fields, costs, places)
+    b = score_of(values, fields, costs, other)
+    scaling_keeps_margin(a, b, leeway, weight, scaled_weight, factor)
+  }
+}
+
+proof fn the_same_are_unsure<Name, Value: Equal>(
+  values: [Value],
+  fields: [Field<Name, Value>],
+  scaled: [Field<Name, Value>],
+  costs: Costs,
+  leeway: Leeway,
+  places: [Place],
+  end: Int,
+) {
+  require end >= 0,
+    every other: List<Place> {
+      is_close(values, scaled, costs, leeway, other)
+        == is_close(values, fields, costs, leeway, other)
+    }
+
+  claim unsure_positions(values, scaled, costs, leeway, places, end)
+    == unsure_positions(values, fields, costs, leeway, places, end)
+  claim unsure_indexes(values, scaled, costs, leeway, places, end)
+    == unsure_indexes(values, fields, costs, leeway, places, end)
+  decreases end
+
+  // These steps keep the proof quick.
+  if end > 0 {
+    last = end - 1
+    the_same_are_unsure(values, fields, scaled, costs, leeway, places, last)
+    prove is_unsure_value(values, scaled, costs, leeway, places, last)
+      == is_unsure_value(values, fields, costs, leeway, places, last)
+    prove is_unsure_record(values, scaled, costs, leeway, places, last)
+      == is_unsure_record(values, fields, costs, leeway, places, last)
+  }
+}
+
+// What proved.stet needs to compare two calls of `assess`. `first` and `second` are their places.
+pub proof fn scaling_keeps_unsure<Name, Value: Equal>(
+  values: [Value],
+  fields: [Field<Name, Value>],
+  scaled: [Field<Name, Value>],
+  costs: Costs,
+  leeway: Leeway,
+  factor: Int,
+  first: List<Place>,
+  second: List<Place>,
+) {
+  require are_scaled(values, fields, scaled, factor)
+  require beats(values, fields, costs, first, second), beats(values, scaled, costs, second, first)
+
+  spec records = started_before(first, first.size)
+  claim first == second
+  claim unsure_positions(values, scaled, costs, leeway, first, values.size)
+    == unsure_positions(values, fields, costs, leeway, first, values.size)
+  claim unsure_indexes(values, scaled, costs, leeway, first, records)
+    == unsure_indexes(values, fields, costs, leeway, first, records)
+
+  winners_are_the_same(values, fields, scaled, costs, factor, first, second)
+  prove every other: List<Place> {
+    is_close(values, scaled, costs, leeway, other) == is_close(values, fields, costs, leeway, other)
+  } by {
+    if other.size == values.size {
+      the_same_are_close(values, fields, scaled, costs, leeway, factor, other)
+    }
+  }
+
+  the_same_are_unsure(values, fields, scaled, costs, leeway, first, values.size)
+  the_same_are_unsure(
+    values,
+    fields,
+    scaled,
+    costs,
+    leeway,
+    first,
+    started_before(first, first.size),
+  )
+}
