@@ -33,13 +33,14 @@ fn is_age(text: Str) -> Bool { text.to_int() is some(age) and 0 <= age <= 120 }
 
 fn main() {
   lines = pasted.lines()
-  reading = regroup.read(lines, [
+  fields = [
     Field.graded("name", doubt_of_name),
     Field.new("city", is_words),
     Field.new("phone", is_phone).optional().repeatable(),
     Field.new("age", is_age),
-  ])
+  ]
 
+  reading = regroup.read(lines, fields)
   for record in reading.records {
     name = record.get("name") else "?"
     city = record.get("city") else "?"
@@ -54,5 +55,17 @@ fn main() {
       :stray => "line {line}: skipped the stray value {lines[damage.position]}"
       :duplicate => "line {line}: skipped a second {lines[damage.position]}"
     })
+  }
+
+  // The reports don't say which of them are guesses. A leeway of 0 asks about exact ties.
+  assessment = regroup.assess(lines, fields, leeway: 0)
+  for index in assessment.unsure_records { Console.print("check record {index + 1}") }
+  for unsure in assessment.unsure_values {
+    second_choice = match unsure.second_choice {
+      :starts(field) | :joins(field) => "a {fields[field].name}"
+      :skipped => "left out"
+    }
+
+    Console.print("line {unsure.position + 1}: {lines[unsure.position]} could be {second_choice}")
   }
 }

@@ -1,6 +1,6 @@
 import system { FakeStdout }
 
-test "the table is recovered, and its three faults are reported" {
+test "the table is recovered, its three faults are reported, and its one guess is pointed out" {
   var stdout = FakeStdout.new()
   with Console = edit stdout { main() }
   expect stdout.out.utf8_lossy().lines() == [
@@ -10,5 +10,7 @@ test "the table is recovered, and its three faults are reported" {
     "before line 6: record 2 has no city",
     "line 7: skipped the stray value -- page 2 --",
     "line 9: skipped a second Cy Diaz",
+    "check record 2",
+    "line 5: Bo Chen could be a city",
   ]
 }

@@ -41,14 +41,24 @@ fn read_ages(lines: [Text]) -> Reading<Str, Text> {
   regroup.read(lines, [Field<Str, Text>.new("age", is_age)])
 }
 
+fn count_unsure(lines: [Text]) -> Int {
+  require lines.size <= 1_000_000
+  claim never panics
+
+  fields = [Field<Str, Text>.new("age", is_age), Field<Str, Text>.new("height", is_age)]
+  regroup.assess(lines, fields, leeway: 0).unsure_values.size
+}
+
 fn main() {
   weather = read_weather([2020.0, 640.5, 0.0 / 0.0, 2021.0])
   lines: List<Text> = ["34", "Bo", "41"]
   Console.print("{weather.places} {weather.penalty.damage} {read_ages(lines).places}")
+  Console.print("{count_unsure(lines[..2])} unsure")
 }
 END
 
 stet release
 printed=$(out/main)
 echo "$printed"
-[ "$printed" = "[starts(0), joins(1), skipped, starts(0)] 5 [starts(0), skipped, starts(0)]" ]
+[ "$printed" = "[starts(0), joins(1), skipped, starts(0)] 5 [starts(0), skipped, starts(0)]
+1 unsure" ]
