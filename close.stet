@@ -42,6 +42,7 @@ pub spec fn is_first_by_total<Name, Value: Equal>(
   }
 }
 
+// Whether a reading's total is at most the lowest of all, plus the leeway times the weight.
 pub spec fn is_close<Name, Value: Equal>(
   values: [Value],
   fields: [Field<Name, Value>],
@@ -59,6 +60,7 @@ pub spec fn is_close<Name, Value: Equal>(
   }
 }
 
+// The positions of the unsure values before `end`, in order.
 pub spec fn unsure_positions<Name, Value: Equal>(
   values: [Value],
   fields: [Field<Name, Value>],
@@ -71,6 +73,7 @@ pub spec fn unsure_positions<Name, Value: Equal>(
     .filter(position => is_unsure_value(values, fields, costs, leeway, places, position))
 }
 
+// The indexes of the unsure records before `end`, in order.
 pub spec fn unsure_indexes<Name, Value: Equal>(
   values: [Value],
   fields: [Field<Name, Value>],

@@ -141,6 +141,26 @@ spec fn is_passed_at(places: [Place], gap: Slot, position: Int) -> Bool {
   }
 }
 
+// Whether the records of the values before `end` have the indexes that their slots give.
+spec fn are_numbered<Name, Value>(
+  places: [Place],
+  end: Int,
+  records: [Record<Name, Value>],
+) -> Bool {
+  records.size == started_before(places, end)
+    and every index, record in records {
+      every cell in record.cells {
+        slot_of(places, cell.position) is some(slot) and slot.record == index
+      }
+    }
+    and every position in 0..end {
+      if slot_of(places, position) is some(slot) {
+        0 <= slot.record < records.size
+          and any cell in records[slot.record].cells { cell.position == position }
+      }
+    }
+}
+
 // Where a value went, unless it was skipped.
 spec fn slot_of(places: [Place], position: Int) -> Slot? {
   :starts(field) | :joins(field) = try places.get(position) else return none

@@ -72,6 +72,25 @@ pub spec fn wins_tie(places: [Place], other: [Place]) -> Bool {
   }
 }
 
+// What `read` claims of its own reading and one other.
+pub spec fn beats<Name, Value: Equal>(
+  values: [Value],
+  fields: [Field<Name, Value>],
+  costs: Costs,
+  places: [Place],
+  other: [Place],
+) -> Bool {
+  score = score_of(values, fields, costs, places)
+  rival = score_of(values, fields, costs, other)
+  is_allowed(values, fields, places)
+    and if is_allowed(values, fields, other) {
+      score.is_as_good_as(rival, weight_of(values, fields))
+        and (rival != score or wins_tie(places, other))
+    } else {
+      true
+    }
+}
+
 // The open record comes before a new one, an earlier field before a later one, and skipping last.
 spec fn Place.is_preferred_to(self, other: Place) -> Bool {
   match self {

@@ -63,8 +63,7 @@ fn find_unsure<Name, Value: Equal>(
   var unsure_values = List<UnsureValue>()
   for position, verdict in verdicts {
     invariant unsure_values.map(unsure => Int(unsure.position))
-      == range_list(0, position)
-        .filter(done => { is_unsure_value(values, fields, costs, leeway, places, done) })
+      == unsure_positions(values, fields, costs, leeway, places, position)
     invariant every unsure in unsure_values {
       has_second_choice(values, fields, costs, places, unsure)
     }
@@ -83,7 +82,7 @@ fn find_unsure<Name, Value: Equal>(
     proof unsure_record_is_flagged(
       values, fields, costs, leeway, prices, places, verdicts, index, first, last,
     )
-    if is_in_doubt(verdicts, first, last) { unsure_records.push(index) }
+    if is_span_unsure(verdicts, first, last) { unsure_records.push(index) }
   }
 
   (unsure_values, unsure_records)
@@ -148,7 +147,7 @@ fn can_be_joined(prices: Prices, place: Place, earlier: [i128], later: Rest, lim
 
 // A reading has a record if it gives the same places to all the values from its first to its last,
 // even the skipped ones, and lets no later value join it.
-fn is_in_doubt(verdicts: [Verdict], first: Size, last: Size) -> Bool {
+fn is_span_unsure(verdicts: [Verdict], first: Size, last: Size) -> Bool {
   proved require first <= last < verdicts.size
   claim result == is_flagged(verdicts, first, last)
 

@@ -195,26 +195,6 @@ proof fn faults_are_found_in_order<Name, Value: Equal>(
   if end > 0 { faults_are_found_in_order(values, fields, places, end - 1) }
 }
 
-// Whether the records of the values before `end` have the indexes that their slots give.
-spec fn are_numbered<Name, Value>(
-  places: [Place],
-  end: Int,
-  records: [Record<Name, Value>],
-) -> Bool {
-  records.size == started_before(places, end)
-    and every index, record in records {
-      every cell in record.cells {
-        slot_of(places, cell.position) is some(slot) and slot.record == index
-      }
-    }
-    and every position in 0..end {
-      if slot_of(places, position) is some(slot) {
-        0 <= slot.record < records.size
-          and any cell in records[slot.record].cells { cell.position == position }
-      }
-    }
-}
-
 // The first position whose value went to a slot after the gap, or else the end of the list.
 spec fn position_of(places: [Place], gap: Slot, first: Int) -> Int {
   require 0 <= first <= places.size

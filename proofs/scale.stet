@@ -153,25 +153,6 @@ proof fn winners_are_the_same<Name, Value: Equal>(
   only_one_wins_tie(first, second, values.size)
 }
 
-// What `read` claims of its own reading and one other.
-spec fn beats<Name, Value: Equal>(
-  values: [Value],
-  fields: [Field<Name, Value>],
-  costs: Costs,
-  places: [Place],
-  other: [Place],
-) -> Bool {
-  score = score_of(values, fields, costs, places)
-  rival = score_of(values, fields, costs, other)
-  is_allowed(values, fields, places)
-    and if is_allowed(values, fields, other) {
-      score.is_as_good_as(rival, weight_of(values, fields))
-        and (rival != score or wins_tie(places, other))
-    } else {
-      true
-    }
-}
-
 proof fn scaling_keeps_margin(
   a: Score,
   b: Score,
