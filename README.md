@@ -1,7 +1,8 @@
 # regroup
 Regroups a flat list of values into records with a known order of fields, and recovers its place
 after missing, repeated or stray values. Use it on a table that was copied as one long column, where
-one lost cell would otherwise throw off every record after it.
+one lost cell would otherwise throw off every record after it. It can also tell you which records to
+check by hand.
 
 Add it to your project with `stet add PATH_TO_THIS_FOLDER local/regroup`.
 
@@ -86,14 +87,81 @@ Where fields accept each other's values, a long run of records can be shifted by
   instead.
 - Where doubts don't tell the columns apart, two faults can pass for one cheaper fault, and a fault
   can be blamed on two equal neighbors far away, since a duplicate is the cheapest damage.
-- If neither damage nor doubt says where a cell was lost, it's reported as late as it can be. You
-  aren't told of the tie.
+- If neither damage nor doubt says where a cell was lost, it's reported as late as it can be. `read`
+  doesn't tell you of the tie.
 
 So a record can be wrong though no report names it. With graded tests, a high `penalty.doubt` is a
-sign of that.
+sign of that, and `assess` says which records to suspect.
 
 Time and memory grow with the number of values times the number of fields. A million values take
 two or three seconds and 400 MB with 100 fields.
+
+## Which records to check by hand
+`assess(values, fields, costs, leeway)` gives the same reading as `read`, and says where it's a
+guess. Here a city and a name were lost, so the list reads as clean, with its middle shifted.
+
+```stet
+import local/regroup { Doubt, Field }
+
+fn doubt_of(word: Str, known: Str) -> Doubt? { if known.words().has(word) { 0 } else { 10 } }
+
+fn main() {
+  lines = "Ann Oslo Bo Cy Lima Ann Oslo Bo Rome Lima Bo Rome".words().list()
+  assessment = regroup.assess(lines, [
+    Field.graded("name", doubt_of(_, "Ann Bo Cy")),
+    Field.graded("city", doubt_of(_, "Oslo Rome Lima")),
+  ])
+
+  for index in assessment.unsure_records {
+    cells = assessment.reading.records[index].cells
+    Console.print("check line {cells[0].position + 1}: {cells.map(cell => cell.value).join(" ")}")
+  }
+
+  if assessment.better_fit is some(better) {
+    for damage in better.damage {
+      if damage.kind is :missing(gap) {
+        Console.print("it fits better with no {gap.field} before line {damage.position + 1}")
+      }
+    }
+  }
+}
+```
+```
+check line 3: Bo Cy
+check line 5: Lima Ann
+check line 7: Oslo Bo
+check line 9: Rome Lima
+it fits better with no city before line 4
+it fits better with no name before line 10
+```
+A reading is *close* if its total is at most the lowest total of all readings, plus the leeway times
+the list's weight. A clean reading has no privilege here, so yours may not be close itself. The
+leeway is in the units of the costs, from 0 to 65,535, and is 1 unless you pass one, as in
+`assess(values, fields, leeway: 2)`. More leeway gives you more to check.
+
+| Part | What it holds |
+|-|-|
+| `reading` | Just what `read` returns, whatever the leeway. |
+| `unsure_records` | The index of each record that some close reading doesn't have, with the same positions in the same fields. That includes a record that another value might join, though its own values are sure. |
+| `unsure_values` | The `position` of each value that some close reading gives another place, with its `second_choice` and `lead`. A skipped value can be unsure though every record is sure, so look at these too. |
+| `better_fit` | If your reading is clean and a damaged one has a lower total, the one with the lowest. Otherwise none. Ties are settled as between damaged readings. |
+
+Both lists are in order, and fields that share a name count as different. A `second_choice` is the
+other place that allows the lowest total, and the order of places in rule 3 settles a tie. The `lead`
+is that total, minus the lowest total of the readings that leave the value where it is. So 0 is a
+tie, and a negative lead means that there's a better fit. Leads are on the scale of your doubts.
+
+**If there's a better fit,** the list probably has faults that cancel out. Compare the lines in its
+`damage` with your source. If they bear it out, mend the list and assess it again, or use the better
+fit in place of your reading, since it's a whole reading of its own. But `unsure_records` and
+`unsure_values` are always about `reading`, so don't apply them to the better fit.
+
+**Sure doesn't mean right.** It only means that no close reading disagrees, and damage that your
+tests can't see leaves no trace. If Ann's city and Bo's name are both lost, Ann gets Bo's city, and
+that record is sure.
+
+On a million values, `assess` takes three or four times as long as `read`, and twice the memory,
+however many are unsure.
 
 ## What's proved
 `read` returns whenever the fields' tests do, for up to 35 trillion values and as many fields. No
@@ -120,39 +188,52 @@ So for a field from `Field.new` whose name no other field has, it's also proved 
 - It has at most one value in a record, unless it's repeatable.
 - It's reported missing from a record exactly when it's required and `get` returns none.
 
-The claims are in regroup.stet, on the calls in field.stet and reading.stet, and in proved.stet.
-Their terms are defined in rules.stet and faults.stet.
+`assess` also returns whenever the tests do, for a list that's just as long. And in what it returns:
+- The reading is the one that `read` gives, whatever the leeway.
+- A record is listed exactly when some close reading doesn't have it, and a value exactly when some
+  close reading puts it elsewhere. Each is listed once, and in order.
+- Each second choice and lead is as described above.
+- There's a better fit exactly when some reading has a lower total than yours, and then yours is
+  clean. It's the first by total, damage and places, and all that's proved above about a reading's
+  records, skipped values, reports and penalty holds for it too.
+
+Multiplying all the doubts doesn't change which records and values are unsure.
+
+The claims are in regroup.stet and assessment.stet, on the calls in field.stet and reading.stet, and
+in proved.stet. Their terms are defined in rules.stet, faults.stet and close.stet.
 
 ### Where the proofs stop
 - They say that the reading is the cheapest, and not that it's the table that you had.
-- A panic in a field's test is a panic in `read`, and a test that never ends keeps it from ending.
-  Running out of memory isn't ruled out.
+- A panic in a field's test is a panic in `read` or `assess`, and a test that never ends keeps them
+  from ending. Running out of memory isn't ruled out.
 - The proofs are checked here with Int and Str for the names and the values. If a claim of yours
   relies on one, it's proved again for your own types and tests.
-- That `read` doesn't panic, that multiplying the doubts moves no value, and the last three points
-  above are checked with Int only, and with tests that look their answer up in a table. The table
-  can be any.
+- That `read` and `assess` don't panic, that multiplying the doubts changes nothing, and the three
+  points on a field from `Field.new` are checked with Int only, and with tests that look their
+  answer up in a table. The table can be any.
 - To rule out a panic with your own types and tests, `require` a limit on the list's size and write
-  `claim never panics` on the function that calls `read`. Stet refuses that call under
+  `claim never panics` on the function that calls `read` or `assess`. Stet refuses those calls under
   `must not panic`.
 - With a shared name, a report doesn't say which of those fields is empty, and `get` may return
   another one's value.
 - That your test runs once for each value is proved for two fields, one graded and one not. With
-  other fields, only `read`'s main call of the tests is counted, which runs values × fields times.
-  Time and memory aren't proved.
+  other fields, only the main call of the tests is counted, which runs values × fields times in
+  `read` and in `assess`. Time and memory aren't proved.
 
 ## What's checked at run time
-`read` panics at once if it's given more than 2^45 values or fields, since the penalty might not fit
-in an Int. No machine has the memory to read that many.
+`read` and `assess` panic at once if they're given more than 2^45 values or fields, since the penalty
+might not fit in an Int. No machine has the memory to read that many.
 
 ## What's only tested
 - That the cheapest reading is also the right one, with the default costs and tests that tell the
   columns apart. Every other row has a cell lost, a cell doubled or a stray value. With graded tests
   that accept each other's values it's every fourth row, and faults that cancel out read as clean.
-- The default costs.
-- That it's fast enough, by reading two tables of a million values with each kind of test. The
-  figures above were measured by hand.
+- That where those faults cancel out, each wrong record is unsure, and the better fit is the table.
+- The default costs and leeway.
+- That it's fast enough, by reading two tables of a million values with each kind of test, and
+  assessing two in which nearly all are unsure. The figures above were measured by hand.
 - That a separate program with other types, such as F64 and Text, can import it and be released.
 
 In case a claim is wrong, `read` is also compared with two slow models, on costs and doubts up to
 65,535. One tries every reading of up to five values. The other goes up to 40 values, or 12 fields.
+`assess` is compared with the first, on up to three fields.
