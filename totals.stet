@@ -78,12 +78,7 @@ fn Prices.rest_before(self, later: Rest) -> Rest {
     onward = min(filled, @absences[field] + onward)
   }
 
-  spec unstarted = totals
   for passed in 0..totals.size {
-    invariant totals.size == @endings.size and every each in 0..totals.size {
-      totals[each] == if each < passed { @rest(position, each) } else { unstarted[each] }
-    }
-
     totals[passed] = min(totals[passed], @endings[passed] + onward)
   }
 
@@ -107,7 +102,6 @@ fn Prices.arrivals(self, position: Size, earlier: [i128]) -> Arrivals {
   for field, answer in @doubts[position] {
     invariant in_new == @ended(position, @endings.size) + @gap(field)
     invariant in_open == @open(position, field)
-    invariant joins.size == @absences.size and starts.size == @absences.size
     invariant every done in 0..field {
       joins[done] == @by_joining(position, done) and starts[done] == @by_starting(position, done)
     }
@@ -143,11 +137,7 @@ fn Prices.total_if_skipped(self, earlier: [i128], later: Rest) -> i128 {
 
   skip = @skips[later.position - 1]
   var lowest = impossible
-  for passed, total in earlier {
-    invariant lowest == @skipping(position, passed)
-
-    lowest = min(lowest, total + skip + later.totals[passed])
-  }
+  for passed, total in earlier { lowest = min(lowest, total + skip + later.totals[passed]) }
 
   lowest
 }

@@ -101,6 +101,7 @@ fn judge_values(prices: Prices, places: [Place], margin: Int) -> List<Verdict> {
   earlier[0] = 0
   var verdicts = List<Verdict>()
   for position, place in places {
+    // The totals meet at this value, and the verdicts on those before it are right.
     invariant prices.are_priors(position, earlier) and prices.are_rests(rests, position + 1)
     invariant verdicts.size == position and prices.are_verdicts(places, limit, verdicts)
 

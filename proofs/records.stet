@@ -33,12 +33,7 @@ proof fn joining_adds_to_the_record(places: [Place], position: Int) {
 
   decreases places.size - position
 
-  records_never_go_back(places, places.size)
-  if position < places.size {
-    joining_adds_to_the_record(places, position + 1)
-    prove (field_in(places, started_before(places, position) - 1, position) is not none)
-      == (places[position] is :joins(_))
-  }
+  if position < places.size { joining_adds_to_the_record(places, position + 1) }
 }
 
 // Where the record that's open at a position started.
@@ -86,16 +81,9 @@ proof fn same_span_is_same_record(
   agreeing_starts_as_many(other, places, first, last)
   joining_adds_to_the_record(other, last + 1)
   index = started_before(other, first)
-  prove started_before(other, first + 1) == index + 1
-    and started_before(other, last + 1) == index + 1
   prove every position in 0..places.size {
     field_in(other, index, position) == field_in(places, record, position)
-  } by {
-    cases position < first
-    cases position > last
   }
-
-  prove index < started_before(other, other.size) and is_same_record(other, index, places, record)
 }
 
 proof fn same_record_has_same_span(
@@ -111,21 +99,12 @@ proof fn same_record_has_same_span(
   claim agree_in(other, places, first, last) and not joins_next(other, last + 1)
 
   records_never_go_back(places, places.size)
-  records_never_go_back(other, other.size)
-  prove field_in(other, index, first) is not none and field_in(other, index, last) is not none
   joining_adds_to_the_record(other, last + 1)
 
   // If the first value joined a record, that would have an earlier value.
   if other[first] is :joins(_) {
     start = record_start(other, first)
     prove field_in(places, record, start) is not none
-  }
-
-  prove every position in first..=last { other[position] == places[position] } by {
-    prove started_before(other, position + 1) == index + 1
-    prove started_before(places, position + 1) == record + 1
-    prove field_in(other, index, position) == field_in(places, record, position)
-    cases position == first
   }
 }
 
@@ -191,7 +170,6 @@ proof fn unflagged_record_is_kept(
 
   prove every position in first..=last { other[position] == places[position] } by {
     no_way_via_is_lower(prices, other, position)
-    prove prices.is_judgment(position, places[position], limit, verdicts[position].unsure)
   }
 
   no_prior_is_lower(prices, other, last + 1)
@@ -228,6 +206,8 @@ proof fn unsure_record_is_flagged<Name, Value: Equal>(
     } by {
       close_is_within_limit(values, fields, costs, leeway, prices, other)
       unflagged_record_is_kept(prices, places, limit, verdicts, first, last, other)
+
+      // It keeps the span and adds nothing to it, so it has the record.
       span_decides(other, places, record, first, last)
     }
   }

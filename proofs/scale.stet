@@ -196,6 +196,8 @@ proof fn the_same_are_close<Name, Value: Equal>(
     }
   } by {
     reading_is_scaled(values, fields, scaled, costs, factor, other)
+
+    // Then the weight doesn't grow, but neither reading has a doubt to multiply.
     if has_no_doubt(values, fields) {
       no_doubt_is_placed(values, fields, costs, places, values.size)
       no_doubt_is_placed(values, fields, costs, other, values.size)

@@ -68,10 +68,6 @@ proof fn step_is_priced<Name, Value: Equal>(
   }
 }
 
-proof fn totals_add_up(a: Score, b: Score, weight: Int) {
-  claim a.plus(b).total(weight) == a.total(weight) + b.total(weight)
-}
-
 proof fn start_is_priced<Name, Value: Equal>(
   values: [Value],
   fields: [Field<Name, Value>],
@@ -97,11 +93,6 @@ proof fn start_is_priced<Name, Value: Equal>(
     passed = passed_before(places, last)
     start_is_priced(values, fields, costs, prices, places, last)
     step_is_priced(values, fields, costs, prices, last, passed, places[last])
-    totals_add_up(
-      score_before(values, fields, costs, places, last),
-      step_score(values, fields, costs, last, passed, places[last]),
-      weight_of(values, fields),
-    )
   }
 }
 
@@ -118,11 +109,6 @@ proof fn reading_is_priced<Name, Value: Equal>(
   claim total_of(values, fields, costs, places) == prices.total(places)
 
   start_is_priced(values, fields, costs, prices, places, places.size)
-  totals_add_up(
-    score_before(values, fields, costs, places, places.size),
-    ending_score(fields, costs, passed_before(places, places.size)),
-    weight_of(values, fields),
-  )
 }
 
 // The highest total that a close reading can have.
@@ -235,7 +221,6 @@ proof fn unsure_value_is_found<Name, Value: Equal>(
   if unsure is some(value) {
     moved: List<Place> = prices.best_via(position, value.second_choice)
     close_is_within_limit(values, fields, costs, leeway, prices, moved)
-    prove moved.get(position) != places.get(position)
   } else {
     prove every other: List<Place> {
       if is_close(values, fields, costs, leeway, other) {
@@ -274,6 +259,8 @@ proof fn second_choice_is_right<Name, Value: Equal>(
     }
   } by {
     reading_is_priced(values, fields, costs, prices, other)
+
+    // No reading beats the best one that gives the value the same place.
     no_way_via_is_lower(prices, other, position)
   }
 
