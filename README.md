@@ -147,9 +147,9 @@ leeway is in the units of the costs, from 0 to 65,535, and is 1 unless you pass 
 | `better_fit` | If your reading is clean and a damaged one has a lower total, the one with the lowest. Otherwise none. Ties are settled as between damaged readings. |
 
 Both lists are in order, and fields that share a name count as different. A `second_choice` is the
-other place that allows the lowest total, and the order of places in rule 3 settles a tie. The `lead`
-is that total, minus the lowest total of the readings that leave the value where it is. So 0 is a
-tie, and a negative lead means that there's a better fit. Leads are on the scale of your doubts.
+other place that allows the lowest total, and the order of places in rule 3 settles a tie. The
+`lead` is that total, minus the lowest total of the readings that leave the value where it is. So 0
+is a tie, and a negative lead means that there's a better fit. Leads are on the scale of your doubts.
 
 **If there's a better fit,** the list probably has faults that cancel out. Compare the lines in its
 `damage` with your source. If they bear it out, mend the list and assess it again, or use the better
@@ -221,8 +221,8 @@ in proved.stet. Their terms are defined in rules.stet, faults.stet and close.ste
   `read` and in `assess`. Time and memory aren't proved.
 
 ## What's checked at run time
-`read` and `assess` panic at once if they're given more than 2^45 values or fields, since the penalty
-might not fit in an Int. No machine has the memory to read that many.
+`read` and `assess` panic at once if they're given more than 2^45 values or fields, since the
+penalty might not fit in an Int. No machine has the memory to read that many.
 
 ## What's only tested
 - That the cheapest reading is also the right one, with the default costs and tests that tell the

@@ -169,6 +169,12 @@ test "the values between them are unsure, and their leads are negative" {
   expect strict.unsure_records == [1, 2, 3, 4] and usual.unsure_records == [1, 2, 3, 4]
 }
 
+test "sure doesn't mean right, since two neighbors' lost cells can leave no trace" {
+  assessment = assess("Ann Rome Cy Lima", homes(), leeway: 1)
+  expect rows_of(assessment.reading) == ["Ann Rome", "Cy Lima"]
+  expect assessment.unsure_records.is_empty() and assessment.better_fit is none
+}
+
 test "a damaged reading that only ties with the clean one is no better fit" {
   assessment = assess("Oslo Ann Rome Bo", homes(), leeway: 0)
   expect rows_of(assessment.reading) == ["Oslo Ann", "Rome Bo"]
