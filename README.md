@@ -149,7 +149,8 @@ leeway is in the units of the costs, from 0 to 65,535, and is 1 unless you pass 
 Both lists are in order, and fields that share a name count as different. A `second_choice` is the
 other place that allows the lowest total, and the order of places in rule 3 settles a tie. The
 `lead` is that total, minus the lowest total of the readings that leave the value where it is. So 0
-is a tie, and a negative lead means that there's a better fit. Leads are on the scale of your doubts.
+is a tie, and a negative lead means that there's a better fit. Leads are on the scale of your
+doubts.
 
 **If there's a better fit,** the list probably has faults that cancel out. Compare the lines in its
 `damage` with your source. If they bear it out, mend the list and assess it again, or use the better
@@ -208,7 +209,7 @@ in proved.stet. Their terms are defined in rules.stet, faults.stet and close.ste
   from ending. Running out of memory isn't ruled out.
 - The proofs are checked here with Int and Str for the names and the values. If a claim of yours
   relies on one, it's proved again for your own types and tests.
-- That `read` and `assess` don't panic, that multiplying the doubts changes nothing, and the three
+- That `read` and `assess` don't panic, the two rules on multiplying the doubts, and the three
   points on a field from `Field.new` are checked with Int only, and with tests that look their
   answer up in a table. The table can be any.
 - To rule out a panic with your own types and tests, `require` a limit on the list's size and write
