@@ -1,7 +1,11 @@
 # Notes
 
 ## Open questions about the spec
-None.
+- **How should a table show a repeatable field that got several values?** The ticket for `rows` asks
+  for one row for each record and a single value in each entry, which would lose all but one of
+  them. Rule 1 outranks that, so such a record continues on more rows, each with the record's index.
+  Every other record has just one row. The other ways are to refuse such a reading, or to let an
+  entry hold a list.
 
 ## Rules that must always hold
 1. None of my values is lost, counted twice or moved out of order. Each is in one field of one
@@ -20,6 +24,8 @@ None.
 9. Asking what's unsure never changes my reading.
 10. I'm offered a better fit exactly when my reading is clean and a damaged one has a strictly lower
     total. It has the lowest total of all, and keeps rules 1, 2, 3 and 5.
+11. Every row of a table is as wide as my list of fields.
+12. A value never appears in another field's column, or in another record's row.
 
 ## Other rules
 - SPEC.md's "repeated" has two meanings. A *repeatable* field takes several values in a row, which
@@ -39,3 +45,9 @@ None.
   settles it, even where the later one has less damage.
 - With 10 fields or 100, `assess` takes at most six times the time and memory of `read` on a million
   values, however many are unsure.
+- A table has each of the records' values once, unchanged, and in order when it's read row by row.
+  So a field's second value starts a new row, and the record's later fields follow it on that row.
+- Fields that share a name have a column each.
+- An empty entry differs from every value, even an empty text or a value that's itself none.
+- Making a table runs no field's test. Its time and memory grow only with the table's size, however
+  many values were skipped.
