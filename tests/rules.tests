@@ -44,6 +44,28 @@ fn visible_damage(puzzle: Puzzle, reading: Reading<Int, Letter>) -> List<Damage<
   damage.sorted_by(each => each.position)
 }
 
+// Read row by row, the table has just the records' cells, each under its own record and field.
+fn expect_sound_table(puzzle: Puzzle, reading: Reading<Int, Letter>) {
+  rows = reading.rows(puzzle.fields())
+  var in_table = List<(Int, Int, Letter)>()
+  for row in rows {
+    expect row.entries.size == puzzle.columns.size
+    for field, entry in row.entries {
+      if entry is some(letter) { in_table.push((row.record, field, letter)) }
+    }
+  }
+
+  var in_records = List<(Int, Int, Letter)>(), row_records = List<Int>()
+  for index, record in reading.records {
+    for cell in record.cells { in_records.push((index, cell.field, cell.value)) }
+    filled_fields = Set.of(record.cells.map(cell => cell.field))
+    row_records.grow_by(1 + record.cells.size - filled_fields.size, index)
+  }
+
+  expect in_table == in_records
+  expect rows.map(row => Int(row.record)) == row_records
+}
+
 fn expect_rules(puzzle: Puzzle) {
   expect_rules_of(puzzle, regroup.read(puzzle.letters, puzzle.fields(), puzzle.costs()))
 }
@@ -51,6 +73,7 @@ fn expect_rules(puzzle: Puzzle) {
 fn expect_rules_of(puzzle: Puzzle, reading: Reading<Int, Letter>) {
   expect_every_value_once(puzzle, reading)
   expect_sound_records(puzzle, reading)
+  expect_sound_table(puzzle, reading)
   expect reading.damage == visible_damage(puzzle, reading)
 
   cells = reading.records.flat_map(record => record.cells)

@@ -1,0 +1,113 @@
+// Lists that a user might paste, and the table that each should give.
+import regroup { Doubt, Field, Reading, Row }
+
+fn is_word(text: Str) -> Bool { text.size > 0 and text.bytes.all(byte => byte.is_letter()) }
+
+fn is_number(text: Str) -> Bool { text.size > 0 and text.bytes.all(byte => byte.is_digit()) }
+
+fn is_phone(text: Str) -> Bool { text.starts_with("+") }
+
+fn is_empty_text(text: Str) -> Bool { text.is_empty() }
+
+fn doubt_of_word(word: Str, own_words: Str) -> Doubt? {
+  if own_words.words().has(word) { 0 } else { 10 }
+}
+
+fn word(name: Str) -> Field<Str, Str> { Field.new(name, is_word) }
+
+fn number(name: Str) -> Field<Str, Str> { Field.new(name, is_number) }
+
+// Each row after its record's index, as in "1: Bo, _, 29".
+fn shown(rows: [Row<Str>]) -> Text {
+  rows.map(row => "{row.record}: {row.entries.map(entry => entry else "_").join(", ")}").join("; ")
+}
+
+fn table_of(words: Str, fields: [Field<Str, Str>]) -> Text {
+  shown(regroup.read(words.words().list(), fields).rows(fields))
+}
+
+test "a missing cell leaves its column empty" {
+  expect table_of("Ann Oslo 34 Bo 29 Cy Lima 41", [word("name"), word("city"), number("age")])
+    == "0: Ann, Oslo, 34; 1: Bo, _, 29; 2: Cy, Lima, 41"
+}
+
+test "so does one at either end of the list" {
+  expect table_of("34 Bo 29 Cy", [word("name"), number("age")]) == "0: _, 34; 1: Bo, 29; 2: Cy, _"
+}
+
+test "skipped values aren't in the table" {
+  fields = [word("name"), number("age")]
+  reading = regroup.read("Ann Ann 34 -- Bo 29".words().list(), fields)
+  expect shown(reading.rows(fields)) == "0: Ann, 34; 1: Bo, 29"
+  expect reading.skipped.map(each => each.position) == [1, 3]
+}
+
+test "a reading with no records has no rows" {
+  expect table_of(each("", "-- ??"), [word("name"), number("age")]) == ""
+  expect table_of("Ann 34", []) == ""
+}
+
+test "a field that no record filled still has its column" {
+  expect table_of("Ann Bo", [word("name"), number("age").optional()]) == "0: Ann, _; 1: Bo, _"
+}
+
+test "an empty text isn't an empty entry" {
+  fields = [word("name"), Field.new("note", is_empty_text).optional()]
+  expect regroup.read(["Ann", "", "Bo"], fields).rows(fields)
+    == [Row { record: 0, entries: ["Ann", ""] }, Row { record: 1, entries: ["Bo", none] }]
+}
+
+fn is_known(number: Int?) -> Bool { number is not none }
+
+fn is_unknown(number: Int?) -> Bool { number is none }
+
+test "nor is a value that's none" {
+  fields = [Field.new("id", is_known), Field.new("unknown", is_unknown).optional().repeatable()]
+  values: List<Int?> = [7, none, none, 8]
+  rows = regroup.read(values, fields).rows(fields)
+  expect rows.map(row => row.record) == [0, 0, 1]
+  expect rows[0].entries[1] is some(none) and rows[1].entries[1] is some(none)
+  expect rows[2].entries[1] is none
+}
+
+test "an assessment's reading and its better fit each have a table" {
+  fields = [
+    Field.graded("name", doubt_of_word(_, "Ann Bo Cy")),
+    Field.graded("city", doubt_of_word(_, "Oslo Rome Lima")),
+  ]
+
+  values = "Ann Oslo Bo Cy Lima Ann Oslo Bo Rome Lima Bo Rome".words().list()
+  assessment = regroup.assess(values, fields)
+  expect shown(assessment.reading.rows(fields))
+    == "0: Ann, Oslo; 1: Bo, Cy; 2: Lima, Ann; 3: Oslo, Bo; 4: Rome, Lima; 5: Bo, Rome"
+
+  better = assessment.better_fit else panic("the faults cancel out")
+  expect shown(better.rows(fields))
+    == "0: Ann, Oslo; 1: Bo, _; 2: Cy, Lima; 3: Ann, Oslo; 4: Bo, Rome; 5: _, Lima; 6: Bo, Rome"
+}
+
+test "fields that share a name have a column each" {
+  expect table_of("34 Bo 29 Cy", [word("cell"), number("cell")]) == "0: _, 34; 1: Bo, 29; 2: Cy, _"
+}
+
+fn contacts() -> List<Field<Str, Str>> {
+  [word("name"), Field.new("phone", is_phone).optional().repeatable(), number("age")]
+}
+
+test "a repeatable field with one value or none needs no more rows" {
+  expect table_of("Ann +1 34 Bo 29", contacts()) == "0: Ann, +1, 34; 1: Bo, _, 29"
+}
+
+test "each further value of a repeatable field continues its record on a new row" {
+  expect table_of("Ann +1 +2 +2 34 Bo +3 29", contacts())
+    == "0: Ann, +1, _; 0: _, +2, _; 0: _, +2, 34; 1: Bo, +3, 29"
+  expect table_of("Ann Lee 3 -- 4", [word("name").repeatable(), number("score").repeatable()])
+    == "0: Ann, _; 0: Lee, 3; 0: _, 4"
+}
+
+fn must_not_run(_text: Str) -> Bool { panic("a test was run") }
+
+test "making a table runs no test" {
+  reading = regroup.read(["Ann"], [word("name")])
+  expect shown(reading.rows([Field.new("name", must_not_run)])) == "0: Ann"
+}
