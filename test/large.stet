@@ -1,7 +1,8 @@
 // Reads a long table and a wide one, each of about a million values, with a cell lost here and
 // there, and with both kinds of test. A search that took quadratic time in either size wouldn't
 // finish. Then it assesses tables of the same sizes, in which nearly every value is unsure.
-import regroup { Doubt, Field }
+// Last, it asks for the rows of a million values.
+import regroup { Doubt, Field, Row }
 
 data WrongReading { rows: Int, columns: Int, is_graded: Bool }
 
@@ -70,6 +71,34 @@ fn assess_table(rows: Int, columns: Int) {
   }
 }
 
+data WrongRows { rows: Int, columns: Int }
+
+fn is_own_index(number: Int, column: Int) -> Bool { number == column }
+
+// The fields' indexes go round, and the value at position 31 is taken out.
+fn list_rows(rows: Int, columns: Int) {
+  var values = List.filled_by(rows * columns, cell => cell % columns)
+  _ = values.remove(31)
+  fields = List.filled_by(columns, column => Field.new(column, is_own_index(_, column)))
+
+  expected = List.filled_by(rows, record => Row<Int> {
+    record,
+    entries: List.filled_by(columns, column => {
+      if record * columns + column == 31 { none } else { column }
+    }),
+  })
+
+  if regroup.read(values, fields).rows(fields) != expected { fail WrongRows { rows, columns } }
+}
+
+// One record has all the values, in one repeatable field, so each needs a row.
+fn list_rows_of_one_record(rows: Int) {
+  values = List.filled_by(rows, cell => cell)
+  fields = [Field.new(0, is_in_column(_, 0, 1)).repeatable()]
+  expected = values.map(value => Row<Int> { record: 0, entries: [value] })
+  if regroup.read(values, fields).rows(fields) != expected { fail WrongRows { rows, columns: 1 } }
+}
+
 fn main() {
   for is_graded in [false, true] {
     read_table(rows: 100_000, columns: 10, is_graded)
@@ -78,4 +107,8 @@ fn main() {
 
   assess_table(rows: 100_000, columns: 10)
   assess_table(rows: 10_000, columns: 100)
+
+  list_rows(rows: 100_000, columns: 10)
+  list_rows(rows: 10_000, columns: 100)
+  list_rows_of_one_record(rows: 1_000_000)
 }
