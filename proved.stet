@@ -4,7 +4,7 @@
 // guards again for its own types, and that fails for some.
 must only panic explicitly
 
-import ./regroup { Assessment, Costs, Damage, Doubt, Field, Leeway, Reading, Record }
+import ./regroup { Assessment, Costs, Damage, Doubt, Field, Leeway, Reading, Record, Row }
 
 // What a caller says about one field.
 pub data Column { name: Int, accepts: fn(Int) -> Bool, is_optional: Bool, is_repeatable: Bool }
@@ -44,6 +44,24 @@ pub fn assess_any_list(
   claim terminates
 
   regroup.assess(values, fields, costs, leeway)
+}
+
+// So does `rows`, for any reading that they give.
+pub fn rows_of_any_reading(
+  values: [Int],
+  fields: [Field<Int, Int>],
+  costs: Costs,
+  leeway: Leeway,
+) -> List<List<Row<Int>>> {
+  require values.size <= 35_000_000_000_000 and fields.size <= 35_000_000_000_000
+  claim never panics
+  claim terminates
+
+  assessment = regroup.assess(values, fields, costs, leeway)
+  plain = regroup.read(values, fields, costs)
+  var tables: List<List<Row<Int>>> = [plain.rows(fields), assessment.reading.rows(fields)]
+  if assessment.better_fit is some(better) { tables.push(better.rows(fields)) }
+  tables
 }
 
 // A caller's test may be slow, so it runs once for each value, whichever kind of field has it.

@@ -3,8 +3,9 @@
 
 pub module
 
-part clean, damage, doubts, faults, field, penalty, reading, rows, rules, search
+part clean, damage, doubts, faults, field, penalty, reading, rules, search
 part assessment, close, prices, totals, unsure
+part rows, table
 part proofs/choices, proofs/clean, proofs/least, proofs/reports, proofs/scale, proofs/ties
 part proofs/records, proofs/routes, proofs/totals, proofs/verdicts, proofs/witnesses
 

@@ -1,5 +1,7 @@
 // Lists that a user might paste, and the table that each should give.
-import regroup { Doubt, Field, Reading, Row }
+import regroup { Doubt, Field, Row }
+import sim
+import tasks
 
 fn is_word(text: Str) -> Bool { text.size > 0 and text.bytes.all(byte => byte.is_letter()) }
 
@@ -110,4 +112,11 @@ fn must_not_run(_text: Str) -> Bool { panic("a test was run") }
 test "making a table runs no test" {
   reading = regroup.read(["Ann"], [word("name")])
   expect shown(reading.rows([Field.new("name", must_not_run)])) == "0: Ann"
+}
+
+test "too few fields are refused, so that no value is dropped" {
+  sim.allow_panics(1)
+  expect tasks.isolated(() => {
+    regroup.read(["Ann", "34"], [word("name"), number("age")]).rows([word("name")]).size
+  }) fails tasks.StopReport { .. }
 }

@@ -1,0 +1,49 @@
+// What a reading's table has to hold, in the terms that the claims use. None of this is compiled.
+
+part of regroup
+
+// Whether each of a row's values is one that the row's record has in that field.
+pub spec fn is_from_its_record<Name, Value>(
+  reading: Reading<Name, Value>,
+  row: Row<Value>,
+) -> Bool {
+  row.record < reading.records.size
+    and are_entries_of(reading.places, reading.records[row.record], row.entries)
+}
+
+// Whether the rows go through this many records in order. A record only has a further row if that
+// fills a column which the row above has filled too.
+pub spec fn follow_records<Value>(rows: [Row<Value>], count: Int) -> Bool {
+  last = rows.last() else return count == 0
+  rows[0].record == 0 and last.record == count - 1 and every index in 1..rows.size {
+    rows[index].record == rows[index - 1].record + 1
+      or (rows[index].record == rows[index - 1].record
+        and share_a_column(rows[index - 1].entries, rows[index].entries))
+  }
+}
+
+spec fn are_entries_of<Name, Value>(
+  places: [Place],
+  record: Record<Name, Value>,
+  entries: [Value?],
+) -> Bool {
+  every field, entry in entries {
+    if entry is some(value) {
+      any cell in record.cells {
+        field_at(places, cell.position) == field and identical(cell.value, value)
+      }
+    }
+  }
+}
+
+spec fn share_a_column<Value>(upper: [Value?], lower: [Value?]) -> Bool {
+  any field in 0..min(upper.size, lower.size) {
+    upper[field] is not none and lower[field] is not none
+  }
+}
+
+// The index of the field that a value went to, unless it was skipped.
+spec fn field_at(places: [Place], position: Int) -> Int? {
+  :starts(field) | :joins(field) = try places.get(position) else return none
+  field
+}
