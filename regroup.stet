@@ -7,7 +7,7 @@ part clean, damage, doubts, faults, field, penalty, reading, rules, search
 part assessment, close, prices, totals, unsure
 part rows, table
 part proofs/choices, proofs/clean, proofs/least, proofs/reports, proofs/scale, proofs/ties
-part proofs/records, proofs/routes, proofs/totals, proofs/verdicts, proofs/witnesses
+part proofs/records, proofs/routes, proofs/rows, proofs/totals, proofs/verdicts, proofs/witnesses
 
 // Returns the clean reading with the least doubt. If none is clean, it returns the reading with the
 // lowest total, which is its damage times the list's weight, plus its doubt. The weight is the

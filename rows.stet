@@ -23,6 +23,12 @@ pub fn Reading.rows<Name, Value: Copy>(self, fields: [Field<Name, Value>]) -> Li
   // Each record has its rows in turn, and only gets another for a column that's already filled.
   claim follow_records(result, @records.size)
 
+  // Read row by row, the table has just the records' values: none is lost, doubled or moved.
+  spec is_ordered = every record in @records { is_in_field_order(fields, @places, record) }
+  claim if is_ordered {
+    identical(values_in_rows(result), values_in_records(@places, @records))
+  }
+
   var rows = List<Row<Value>>()
   for index, record in @records {
     invariant every row in rows {
@@ -30,9 +36,12 @@ pub fn Reading.rows<Name, Value: Copy>(self, fields: [Field<Name, Value>]) -> Li
     }
 
     invariant follow_records(rows, index)
+    invariant if is_ordered {
+      identical(values_in_rows(rows), values_in_records(@places, @records[..index]))
+    }
 
     var entries = List<Value?>.filled(fields.size, none)
-    for cell in record.cells {
+    for done, cell in record.cells {
       invariant every row in rows {
         row.entries.size == fields.size and is_from_its_record(self, row)
       }
@@ -41,6 +50,22 @@ pub fn Reading.rows<Name, Value: Copy>(self, fields: [Field<Name, Value>]) -> Li
       invariant follow_records(rows, index)
         or (follow_records(rows, index + 1)
           and share_a_column(rows[rows.size - 1].entries, entries))
+
+      invariant if is_ordered {
+        identical(
+          values_in_rows(rows) + values_in_entries(index, entries),
+          values_in_records(@places, @records[..index])
+            + values_in_cells(@places, index, record.cells[..done]),
+        )
+      }
+
+      // No entry after the last cell's is filled.
+      invariant if is_ordered {
+        every column, entry in entries {
+          entry is none
+            or (done > 0 and column <= (field_at(@places, record.cells[done - 1].position) else -1))
+        }
+      }
 
       // Fields may share a name, so only the place says which column is meant.
       some(:starts(field) | :joins(field)) = @places.get(cell.position) else {
@@ -53,6 +78,7 @@ pub fn Reading.rows<Name, Value: Copy>(self, fields: [Field<Name, Value>]) -> Li
         entries = List<Value?>.filled(fields.size, none)
       }
 
+      proof filling_adds_a_value(index, entries, field, cell.value)
       entries[field] = some(cell.value)
     }
 

@@ -22,6 +22,41 @@ pub spec fn follow_records<Value>(rows: [Row<Value>], count: Int) -> Bool {
   }
 }
 
+// A value, with the indexes of its record and its field.
+pub spec data Located<Value> { record: Int, field: Int?, value: Value }
+
+// A table's values, row by row and from left to right.
+pub spec fn values_in_rows<Value>(rows: [Row<Value>]) -> [Located<Value>] {
+  rows.flat_map(row => values_in_entries(row.record, row.entries))
+}
+
+// The values of the records' cells, in order.
+pub spec fn values_in_records<Name, Value>(
+  places: [Place],
+  records: [Record<Name, Value>],
+) -> [Located<Value>] {
+  last = records.last() else return []
+  index = records.size - 1
+  values_in_records(places, records[..index]) + values_in_cells(places, index, last.cells)
+}
+
+spec fn values_in_entries<Value>(record: Int, entries: [Value?]) -> [Located<Value>] {
+  claim if every entry in entries { entry is none } { result.size == 0 }
+
+  if entries.size == 0 { return [] }
+  field = entries.size - 1
+  before = values_in_entries(record, entries[..field])
+  if entries[field] is some(value) { before + [Located { record, field, value }] } else { before }
+}
+
+spec fn values_in_cells<Name, Value>(
+  places: [Place],
+  record: Int,
+  cells: [Cell<Name, Value>],
+) -> [Located<Value>] {
+  cells.map(cell => Located { record, field: field_at(places, cell.position), value: cell.value })
+}
+
 spec fn are_entries_of<Name, Value>(
   places: [Place],
   record: Record<Name, Value>,
