@@ -29,6 +29,12 @@ pub fn Reading.rows<Name, Value: Copy>(self, fields: [Field<Name, Value>]) -> Li
     identical(values_in_rows(result), values_in_records(@places, @records))
   }
 
+  // Unless a field is repeatable, each record has just one row.
+  spec is_plain = is_ordered and every field in fields { not field.is_repeatable }
+  claim if is_plain {
+    result.size == @records.size and every index, row in result { row.record == index }
+  }
+
   var rows = List<Row<Value>>()
   for index, record in @records {
     invariant every row in rows {
@@ -36,6 +42,10 @@ pub fn Reading.rows<Name, Value: Copy>(self, fields: [Field<Name, Value>]) -> Li
     }
 
     invariant follow_records(rows, index)
+    invariant if is_plain {
+      rows.size == index and every at, row in rows { row.record == at }
+    }
+
     invariant if is_ordered {
       identical(values_in_rows(rows), values_in_records(@places, @records[..index]))
     }
@@ -57,6 +67,10 @@ pub fn Reading.rows<Name, Value: Copy>(self, fields: [Field<Name, Value>]) -> Li
           values_in_records(@places, @records[..index])
             + values_in_cells(@places, index, record.cells[..done]),
         )
+      }
+
+      invariant if is_plain {
+        rows.size == index and every at, row in rows { row.record == at }
       }
 
       // No entry after the last cell's is filled.
