@@ -13,7 +13,7 @@ stet add "$package" local/regroup
 cat > src/main.stet <<'END'
 must only panic explicitly
 
-import local/regroup { Doubt, Field, Reading }
+import local/regroup { Doubt, Field, Reading, Row }
 
 type Measure = year | rainfall
 
@@ -49,11 +49,28 @@ fn count_unsure(lines: [Text]) -> Int {
   regroup.assess(lines, fields, leeway: 0).unsure_values.size
 }
 
+fn weather_table(numbers: [F64]) -> List<Row<F64>> {
+  claim every row in result { row.entries.size == 2 }
+
+  fields = [Field.new(Measure.year, is_year), Field.graded(Measure.rainfall, doubt_of_rainfall)]
+  regroup.read(numbers, fields).rows(fields)
+}
+
+fn count_rows(lines: [Text]) -> Int {
+  require lines.size <= 1_000_000
+  claim never panics
+
+  fields = [Field<Str, Text>.new("age", is_age)]
+  regroup.read(lines, fields).rows(fields).size
+}
+
 fn main() {
   weather = read_weather([2020.0, 640.5, 0.0 / 0.0, 2021.0])
   lines: List<Text> = ["34", "Bo", "41"]
   Console.print("{weather.places} {weather.penalty.damage} {read_ages(lines).places}")
   Console.print("{count_unsure(lines[..2])} unsure")
+  rows = weather_table([2020.0, 640.5, 2021.0])
+  Console.print("{rows.map(row => row.entries.map(entry => entry else -1.0))} {count_rows(lines)}")
 }
 END
 
@@ -61,4 +78,5 @@ stet release
 printed=$(out/main)
 echo "$printed"
 [ "$printed" = "[starts(0), joins(1), skipped, starts(0)] 5 [starts(0), skipped, starts(0)]
-1 unsure" ]
+1 unsure
+[[2020, 640.5], [2021, -1]] 2" ]
