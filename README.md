@@ -2,7 +2,7 @@
 Regroups a flat list of values into records with a known order of fields, and recovers its place
 after missing, repeated or stray values. Use it on a table that was copied as one long column, where
 one lost cell would otherwise throw off every record after it. It can also tell you which records to
-check by hand.
+check by hand, and line the records up as rows for a spreadsheet.
 
 Add it to your project with `stet add PATH_TO_THIS_FOLDER local/regroup`.
 
@@ -164,6 +164,61 @@ that record is sure.
 On a million values, `assess` takes three or four times as long as `read`, and twice the memory,
 however many are unsure.
 
+## Rows for a spreadsheet
+`reading.rows(fields)` lines a reading up as a table, with no heading row and no skipped values. It
+works on an assessment's `reading` and `better_fit` too. This prints one as tab-separated lines.
+
+```stet
+import csv
+import local/regroup { Field }
+
+fn is_age(text: Str) -> Bool { text.to_int() is not none }
+
+fn is_word(text: Str) -> Bool { not text.is_blank() and not is_age(text) }
+
+fn main() {
+  fields = [Field.new("name", is_word), Field.new("city", is_word), Field.new("age", is_age)]
+  reading = regroup.read("Ann Oslo 34 Bo 29 Cy Lima 41".words().list(), fields)
+
+  var sheet = csv.Writer.for_people('\t', line_ending: :lf)
+  for field in fields { sheet.write_cell(field.name) }
+  sheet.end_row()
+  for row in reading.rows(fields) {
+    for entry in row.entries { sheet.write_cell(entry else "") }
+    sheet.end_row()
+  }
+
+  Console.print(sheet.take_text().trim_suffix("\n"))
+}
+```
+```
+name	city	age
+Ann	Oslo	34
+Bo		29
+Cy	Lima	41
+```
+The writer quotes a value that has a tab or a line break, which would otherwise shift the columns.
+It also puts a `'` before one that a spreadsheet could run as a formula.
+
+| Part of a row | What it holds |
+|-|-|
+| `record` | The index of its record, as in `gap.record` and `unsure_records`. |
+| `entries` | One for each field, in your order, even if fields share a name. Each is a single value, or none if it's empty. None differs from every value, even an empty text. |
+
+Each record has one row, in order, **unless a repeatable field has several values in it.** Then each
+further value starts a new row with the same `record`, and the record's later fields follow on that
+row. So no value is lost, and they stay in order. Match rows to records by `record`, and not by
+counting them. If Cy has two phones, the rows are:
+
+| `record` | name | phone | age |
+|-|-|-|-|
+| 0 | Cy | +1 555 0102 | |
+| 0 | | +1 555 0103 | 41 |
+
+Pass the fields that you read the list with, in the same order, since a value's column is the index
+that its field had then. Their tests aren't run. Time and memory grow only with the table's size,
+and 100,000 rows of ten numbers take about 10 ms.
+
 ## What's proved
 `read` returns whenever the fields' tests do, for up to 35 trillion values and as many fields. No
 index or sum in it can fail, whatever the costs and doubts. And in what it returns:
@@ -200,8 +255,17 @@ So for a field from `Field.new` whose name no other field has, it's also proved 
 
 Multiplying all the doubts doesn't change which records and values are unsure.
 
-The claims are in regroup.stet and assessment.stet, on the calls in field.stet and reading.stet, and
-in proved.stet. Their terms are defined in rules.stet, faults.stet and close.stet.
+`rows` returns, and runs no test, for any reading from `read` or `assess` and the fields that it was
+read with. And in what it returns:
+- Every row is as wide as your list of fields.
+- No value is in another field's column, or in another record's row.
+- Read row by row, it has each of the records' values once, unchanged and in order, and no others.
+- Every record has a row, in order. It only has a further one if that fills a column which the row
+  above has filled too. With no repeatable field, each has exactly one.
+
+The claims are in regroup.stet, assessment.stet and rows.stet, on the calls in field.stet and
+reading.stet, and in proved.stet. Their terms are defined in rules.stet, faults.stet, close.stet and
+table.stet.
 
 ### Where the proofs stop
 - They say that the reading is the cheapest, and not that it's the table that you had.
@@ -209,12 +273,12 @@ in proved.stet. Their terms are defined in rules.stet, faults.stet and close.ste
   from ending. Running out of memory isn't ruled out.
 - The proofs are checked here with Int and Str for the names and the values. If a claim of yours
   relies on one, it's proved again for your own types and tests.
-- That `read` and `assess` don't panic, the two rules on multiplying the doubts, and the three
-  points on a field from `Field.new` are checked with Int only, and with tests that look their
+- That `read`, `assess` and `rows` don't panic, the two rules on multiplying the doubts, and the
+  three points on a field from `Field.new` are checked with Int only, and with tests that look their
   answer up in a table. The table can be any.
 - To rule out a panic with your own types and tests, `require` a limit on the list's size and write
-  `claim never panics` on the function that calls `read` or `assess`. Stet refuses those calls under
-  `must not panic`.
+  `claim never panics` on the function that calls `read`, `assess` or `rows`. Stet refuses those
+  calls under `must not panic`.
 - With a shared name, a report doesn't say which of those fields is empty, and `get` may return
   another one's value.
 - That your test runs once for each value is proved for two fields, one graded and one not. With
@@ -225,14 +289,19 @@ in proved.stet. Their terms are defined in rules.stet, faults.stet and close.ste
 `read` and `assess` panic at once if they're given more than 2^45 values or fields, since the
 penalty might not fit in an Int. No machine has the memory to read that many.
 
+`rows` panics if a value's field is beyond the list that you pass, or if you've edited the reading
+so that a cell has no field in `places`. It can't tell if you pass other fields, or reorder them.
+
 ## What's only tested
 - That the cheapest reading is also the right one, with the default costs and tests that tell the
   columns apart. Every other row has a cell lost, a cell doubled or a stray value. With graded tests
   that accept each other's values it's every fourth row, and faults that cancel out read as clean.
 - That where those faults cancel out, each wrong record is unsure, and the better fit is the table.
 - The default costs and leeway.
-- That it's fast enough, by reading two tables of a million values with each kind of test, and
-  assessing two in which nearly all are unsure. The figures above were measured by hand.
+- That it's fast enough, by reading two tables of a million values with each kind of test,
+  assessing two in which nearly all are unsure, and making the rows of three. The figures above were
+  measured by hand.
+- That the tab-separated lines come out as shown.
 - That a separate program with other types, such as F64 and Text, can import it and be released.
 
 In case a claim is wrong, `read` is also compared with two slow models, on costs and doubts up to
