@@ -68,4 +68,10 @@ fn main() {
 
     Console.print("line {unsure.position + 1}: {lines[unsure.position]} could be {second_choice}")
   }
+
+  // An entry holds one value, so a record with two phones takes two rows.
+  for row in reading.rows(fields) {
+    entries = row.entries.map(entry => entry else "_")
+    Console.print("record {row.record + 1}: {entries.join(" | ")}")
+  }
 }
