@@ -273,9 +273,9 @@ table.stet.
   from ending. Running out of memory isn't ruled out.
 - The proofs are checked here with Int and Str for the names and the values. If a claim of yours
   relies on one, it's proved again for your own types and tests.
-- That `read`, `assess` and `rows` don't panic, the two rules on multiplying the doubts, and the
-  three points on a field from `Field.new` are checked with Int only, and with tests that look their
-  answer up in a table. The table can be any.
+- That `read`, `assess` and `rows` don't panic, that `rows` runs no test, the two rules on
+  multiplying the doubts, and the three points on a field from `Field.new` are checked with Int
+  only, and with tests that look their answer up in a table. The table can be any.
 - To rule out a panic with your own types and tests, `require` a limit on the list's size and write
   `claim never panics` on the function that calls `read`, `assess` or `rows`. Stet refuses those
   calls under `must not panic`.

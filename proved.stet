@@ -94,6 +94,16 @@ pub fn assess_with_both_kinds(
   regroup.assess(values, fields, costs, leeway)
 }
 
+// `rows` runs neither kind of test. Its own claim only sees the calls that go through `run_test`.
+pub fn rows_with_any_fields(
+  reading: Reading<Int, Int>,
+  fields: [Field<Int, Int>],
+) -> List<Row<Int>> {
+  claim look_up never called and is_among never called
+
+  reading.rows(fields)
+}
+
 // Multiplying all the doubts by the same positive whole number doesn't change what's unsure. This
 // isn't beside `assess`, since there it fails to prove in a program that only calls `read`.
 pub proof fn scaling_changes_nothing_unsure(
