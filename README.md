@@ -250,18 +250,18 @@ So for a field from `Field.new` whose name no other field has, it's also proved 
   close reading puts it elsewhere. Each is listed once, and in order.
 - Each second choice and lead is as described above.
 - There's a better fit exactly when some reading has a lower total than yours, and then yours is
-  clean. It's the first by total, damage and places, and all that's proved above about a reading's
-  records, skipped values, reports and penalty holds for it too.
+  clean. The better fit has the lowest total of all, with ties settled as between damaged readings.
+  All that's proved above about records, skipped values, reports and the penalty holds for it too.
 
-Multiplying all the doubts doesn't change which records and values are unsure.
+Multiplying all the doubts in the same way doesn't change which records and values are unsure.
 
 `rows` returns, and runs no test, for any reading from `read` or `assess` and the fields that it was
 read with. And in what it returns:
 - Every row is as wide as your list of fields.
 - No value is in another field's column, or in another record's row.
 - Read row by row, it has each of the records' values once, unchanged and in order, and no others.
-- Every record has a row, in order. It only has a further one if that fills a column which the row
-  above has filled too. With no repeatable field, each has exactly one.
+- Every record has a row, in order. It only continues on another row when a value's column is
+  already filled. With no repeatable field, each record has exactly one row.
 
 The claims are in regroup.stet, assessment.stet and rows.stet, on the calls in field.stet and
 reading.stet, and in proved.stet. Their terms are defined in rules.stet, faults.stet, close.stet and
@@ -271,19 +271,22 @@ table.stet.
 - They say that the reading is the cheapest, and not that it's the table that you had.
 - A panic in a field's test is a panic in `read` or `assess`, and a test that never ends keeps them
   from ending. Running out of memory isn't ruled out.
-- The proofs are checked here with Int and Str for the names and the values. If a claim of yours
-  relies on one, it's proved again for your own types and tests.
-- That `read`, `assess` and `rows` don't panic, that `rows` runs no test, the two rules on
-  multiplying the doubts, and the three points on a field from `Field.new` are checked with Int
-  only, and with tests that look their answer up in a table. The table can be any.
-- To rule out a panic with your own types and tests, `require` a limit on the list's size and write
-  `claim never panics` on the function that calls `read`, `assess` or `rows`. Stet refuses those
-  calls under `must not panic`.
-- With a shared name, a report doesn't say which of those fields is empty, and `get` may return
-  another one's value.
-- That your test runs once for each value is proved for two fields, one graded and one not. With
-  other fields, only the main call of the tests is counted, which runs values × fields times in
-  `read` and in `assess`. Time and memory aren't proved.
+- The proofs are checked here with Int and Str for the names and the values. For your own types and
+  tests, a rule is only proved when a claim of yours relies on it.
+- These are proved for Int only, with tests that look their answer up in a table of any contents:
+  - `read`, `assess` and `rows` don't panic, and `rows` runs no test.
+  - The two rules on multiplying the doubts.
+  - The three points on a field from `Field.new`.
+- If fields share a name, a report doesn't say which of them is empty, and `get` looks in them all.
+- `read` and `assess` run your test once for each value, but only the number of calls is proved.
+  That proof is for two fields, one graded and one not. For any other fields, it counts the calls
+  from the one place that's meant to run the tests, and wouldn't notice a call from elsewhere.
+- Time and memory aren't proved.
+
+To rule out a panic with your own types and tests, write `claim never panics` on the function that
+calls `read` or `assess`, and `require` a limit on the number of values and of fields. Call `rows`
+in that same function, since it can panic on a reading from elsewhere. Stet refuses these calls
+under `must not panic`.
 
 ## What's checked at run time
 `read` and `assess` panic at once if they're given more than 2^45 values or fields, since the
