@@ -46,3 +46,55 @@ user with a wrong table. The worst are first. Costs and leeway are the defaults.
 7. **A record with a repeatable field can take several rows,** where the ticket asks for one. A
    spreadsheet that counts rows then counts that record twice. This is NOTES.md's open question.
 8. **A record that was pasted twice isn't reported.** "Ann 34 Ann 34 Bo 29" is three sure records.
+
+## 2027-01-09, second review, at 3918990
+**No bug found.** This one looked where the first didn't, again from separate programs.
+
+### What was tried
+- Longer lists. 5,000 damaged or whole tables, of up to 420 values and 12 fields, agree with a new
+  shortest-path model in Python on what `read`, `assess` and `rows` return. Most had a length at or
+  near a square, where `assess` changes how many totals it keeps. Of those, 243 had a better fit.
+- Other targets. The same 5,000 give the same answers through an importer that's built as a library
+  for JavaScript, WebAssembly or Python.
+- Known answers. 6,000 tables of 30 rows each had one lost, doubled or stray cell. All 1,977 whose
+  fields were neither optional nor repeatable came back right. For the rest, see gaps 9 and 10.
+- Pastes with headings, page numbers, blank cells, swapped cells and whole columns gone.
+- Other ways to call it: a test that itself calls `read`, records regrouped into larger records, 32
+  tasks that share their fields, a constant worked out at build time, and a reading saved as JSON
+  and loaded again. Values were also variants, tuples, lists and maps. Each program released, and
+  gave the right answer.
+- Time, with one argument changed at a time on a million Text values: long names, long values, and
+  50,000 short calls whose tests hold a large set. None took more than about 4 s.
+
+### More gaps, for the owner to decide
+Each of these readings is the one that the rules ask for, so none is a bug. README.md and NOTES.md
+only warn of them in general terms. The worst are first. Costs and leeway are the defaults, except
+in gap 14.
+
+9. **With an optional or repeatable field, one lost cell can shift the table and read as clean.**
+   README.md warns of faults that cancel out, but here it takes just one. Name and city give other
+   words a doubt of 10, and an optional state accepts only LA and NY. "Ann Oslo Bo Cy Lima Ann Oslo
+   NY" has lost Bo's city, and reads as Ann Oslo, Bo Cy, Lima Ann, Oslo NY, with no damage. In 1,000
+   rows where row 4 lacks its city and only row 991 has a state, 987 records are shifted. That's the
+   harm of the ticket "one lost cell still throws off the records after it", though that ticket also
+   says that a clean reading wins. `assess` lists the records, and its better fit finds the lost
+   city. It's the usual result: where graded tests accepted each other's values and one field was
+   optional or repeatable, 1,168 of 1,296 tables with a lost or doubled cell were wrong and clean.
+10. **Such a field can also hide a lost cell from `assess`.** Name takes a word, age a number, and
+    an optional note a word. "Ann 34 Bo Cy 41" has lost Bo's age, and Bo becomes Ann's note. With
+    just a name and an optional age, "Ann Bo 29 Cy 41" loses Bo, and Ann gets 29. Neither has any
+    damage or unsure record. No program could tell these from whole tables.
+11. **A blank cell doesn't hold its column.** Name and city take words, and reject an empty text.
+    With _ for that, "Ann Oslo Bo _ Cy Lima Di Kyiv Ed _ Fi Bern" is still lined up, but it reads as
+    Ann Oslo, Bo Cy, Lima Di, Kyiv Ed, Fi Bern. The blanks are reported as strays, no city is
+    reported missing, and `assess` calls every record sure.
+12. **A record that's nearly empty can take the next one's values.** The fields are name, age,
+    phone, mail and date, and each rejects the others' values. "Ann 34 +1 a@x 1/1 Bo Cy 41 +3 c@x
+    3/3" gives all of Cy's values to Bo, and skips Cy as a stray. `assess` does list that record. A
+    table in which every record has only its name, as in "Ann Bo Cy", has no rows at all.
+13. **A last field that's repeatable and takes any value swallows the list.** With name, age and
+    such an optional note, "Ann 34 Bo 29 Cy 41" is one clean record with four notes. `assess` does
+    list it.
+14. **Many reports take far more memory than README.md's 400 MB for a million values.** With 100
+    fields and a stray cost of 65,535, 100,000 values that fit only the first field get 9.9 million
+    reports, and take 550 MB. A million such values weren't tried.
