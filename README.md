@@ -166,7 +166,8 @@ however many are unsure.
 
 ## Rows for a spreadsheet
 `reading.rows(fields)` lines a reading up as a table, with no heading row and no skipped values. It
-works on an assessment's `reading` and `better_fit` too. This prints one as tab-separated lines.
+works on an assessment's `reading` and `better_fit` too. This example, which is demo/sheet.stet,
+prints one as tab-separated lines.
 
 ```stet
 import csv
@@ -176,9 +177,9 @@ fn is_age(text: Str) -> Bool { text.to_int() is not none }
 
 fn is_word(text: Str) -> Bool { not text.is_blank() and not is_age(text) }
 
-fn main() {
+fn print_sheet(lines: [Str]) {
   fields = [Field.new("name", is_word), Field.new("city", is_word), Field.new("age", is_age)]
-  reading = regroup.read("Ann Oslo 34 Bo 29 Cy Lima 41".words().list(), fields)
+  reading = regroup.read(lines, fields)
 
   var sheet = csv.Writer.for_people('\t', line_ending: :lf)
   for field in fields { sheet.write_cell(field.name) }
@@ -190,6 +191,8 @@ fn main() {
 
   Console.print(sheet.take_text().trim_suffix("\n"))
 }
+
+fn main() { print_sheet("Ann\nOslo\n34\nBo\n29\nCy\nLima\n41".lines()) }
 ```
 ```
 name	city	age

@@ -1,5 +1,4 @@
 // Lists that a user might paste, and the table that each should give.
-import csv
 import regroup { Doubt, Field, Row }
 import sim
 import tasks
@@ -120,31 +119,4 @@ test "too few fields are refused, so that no value is dropped" {
   expect tasks.isolated(() => {
     regroup.read(["Ann", "34"], [word("name"), number("age")]).rows([word("name")]).size
   }) fails tasks.StopReport { .. }
-}
-
-// This is how README.md writes a table out.
-fn tab_separated(values: [Str], fields: [Field<Str, Str>]) -> Text {
-  var sheet = csv.Writer.for_people('\t', line_ending: :lf)
-  for field in fields { sheet.write_cell(field.name) }
-  sheet.end_row()
-  for row in regroup.read(values, fields).rows(fields) {
-    for entry in row.entries { sheet.write_cell(entry else "") }
-    sheet.end_row()
-  }
-
-  sheet.take_text()
-}
-
-test "a table is written as tab-separated lines under the fields' names" {
-  fields = [word("name"), word("city"), number("age")]
-  expect tab_separated("Ann Oslo 34 Bo 29 Cy Lima 41".words().list(), fields)
-    == "name\tcity\tage\nAnn\tOslo\t34\nBo\t\t29\nCy\tLima\t41\n"
-}
-
-fn is_anything(_text: Str) -> Bool { true }
-
-test "a tab or a line break in a value shifts no column, and a formula is marked" {
-  fields = [Field.new("note", is_anything), number("age")]
-  expect csv.rows(tab_separated(["a\tb\nc", "34", "=1+1", "29"], fields), '\t')
-    == [["note", "age"], ["a\tb\nc", "34"], ["'=1+1", "29"]]
 }

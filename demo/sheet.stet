@@ -1,0 +1,23 @@
+import csv
+import regroup { Field }
+
+fn is_age(text: Str) -> Bool { text.to_int() is not none }
+
+fn is_word(text: Str) -> Bool { not text.is_blank() and not is_age(text) }
+
+fn print_sheet(lines: [Str]) {
+  fields = [Field.new("name", is_word), Field.new("city", is_word), Field.new("age", is_age)]
+  reading = regroup.read(lines, fields)
+
+  var sheet = csv.Writer.for_people('\t', line_ending: :lf)
+  for field in fields { sheet.write_cell(field.name) }
+  sheet.end_row()
+  for row in reading.rows(fields) {
+    for entry in row.entries { sheet.write_cell(entry else "") }
+    sheet.end_row()
+  }
+
+  Console.print(sheet.take_text().trim_suffix("\n"))
+}
+
+fn main() { print_sheet("Ann\nOslo\n34\nBo\n29\nCy\nLima\n41".lines()) }
