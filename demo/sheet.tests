@@ -1,14 +1,19 @@
 // sheet.stet is README.md's spreadsheet example.
-import system { FakeStdout }
+import system { FakeLog, FakeStdout }
 
 const readme: Str = embed "../README.md"
 const example: Str = embed "sheet.stet"
 
-fn table_of(lines: [Str]) -> Text {
-  var stdout = FakeStdout.new()
-  with Console = edit stdout { print_sheet(lines) }
-  stdout.out.utf8_lossy()
+// What went to standard output, and the lines that went to standard error.
+data Printed { table: Text, reports: List<Text> }
+
+fn printed_for(lines: [Str]) -> Printed {
+  var stdout = FakeStdout.new(), log = FakeLog.new()
+  with Console = edit stdout, Log = edit log { print_sheet(lines) }
+  Printed { table: stdout.out.utf8_lossy(), reports: log.lines }
 }
+
+fn table_of(lines: [Str]) -> Text { printed_for(lines).table }
 
 test "README.md shows this program, and what it prints" {
   var stdout = FakeStdout.new()
@@ -25,4 +30,18 @@ test "a table is written as tab-separated lines under the fields' names" {
 test "a tab or a line break in a value shifts no column, and a formula is marked" {
   expect csv.rows(table_of(["a\tb\nc", "Oslo", "34", "=1+1", "Lima", "29"]), '\t')
     == [["name", "city", "age"], ["a\tb\nc", "Oslo", "34"], ["'=1+1", "Lima", "29"]]
+}
+
+test "a record that's cut off and skipped is reported" {
+  expect printed_for("Ann Oslo 34 Bo".words().list()) == Printed {
+    table: "record\tname\tcity\tage\n0\tAnn\tOslo\t34\n",
+    reports: ["skipped Bo at line 4"],
+  }
+}
+
+test "each report has its line, and stays out of the table" {
+  expect printed_for("Ann Oslo 34 Bo 29 Cy".words().list()) == Printed {
+    table: "record\tname\tcity\tage\n0\tAnn\tOslo\t34\n1\tBo\t\t29\n",
+    reports: ["no city before line 5", "skipped Cy at line 6"],
+  }
 }
