@@ -45,3 +45,51 @@ test "each report has its line, and stays out of the table" {
     reports: ["no city before line 5", "skipped Cy at line 6"],
   }
 }
+
+// With so few, duplicates are common.
+table Line  | text: Str {
+  ann       | "Ann"
+  oslo      | "Oslo"
+  age       | "34"
+  other_age | "29"
+  blank     | ""
+}
+
+test "the table and the reports account for every line and every cell" (drawn: List<Line>) {
+  lines = drawn.map(line => line.text)
+  printed = printed_for(lines)
+  rows = csv.rows(printed.table, '\t')
+
+  // The reports are in order, so this goes through them, the lines and the cells together.
+  var accounted_for = List<Text>(), next = 0
+  for row in rows[1..] {
+    for column, cell in row {
+      heading = rows[0][column]
+      if heading == "record" { continue }
+      next = pass_skipped(lines, next, printed.reports, edit accounted_for)
+      gap = "no {heading} before line {next + 1}"
+      if printed.reports.get(accounted_for.size) == gap {
+        expect cell == ""
+        accounted_for.push(gap)
+      } else {
+        expect lines.get(next) == cell
+        next += 1
+      }
+    }
+  }
+
+  expect pass_skipped(lines, next, printed.reports, edit accounted_for) == lines.size
+  expect accounted_for == printed.reports
+}
+
+// Returns the first position, from this one on, whose line isn't reported as skipped.
+fn pass_skipped(lines: [Str], first: Int, reports: [Text], edit accounted_for: List<Text>) -> Int {
+  for position in first..lines.size {
+    value = if lines[position].is_empty() { `""` } else { lines[position] }
+    report = "skipped {value} at line {position + 1}"
+    if reports.get(accounted_for.size) != report { return position }
+    accounted_for.push(report)
+  }
+
+  lines.size
+}
