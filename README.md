@@ -182,24 +182,42 @@ fn print_sheet(lines: [Str]) {
   reading = regroup.read(lines, fields)
 
   var sheet = csv.Writer.for_people('\t', line_ending: :lf)
+  sheet.write_cell("record")
   for field in fields { sheet.write_cell(field.name) }
   sheet.end_row()
   for row in reading.rows(fields) {
+    sheet.write_cell("{row.record}")
     for entry in row.entries { sheet.write_cell(entry else "") }
     sheet.end_row()
   }
 
   Console.print(sheet.take_text().trim_suffix("\n"))
+
+  // The table leaves out what was skipped. These go to standard error, so it can still be pasted.
+  for damage in reading.damage {
+    line = damage.position + 1
+    match damage.kind {
+      :missing(gap) => Log.line("no {gap.field} before line {line}")
+      :stray | :duplicate => Log.line("skipped {lines[damage.position]} at line {line}")
+    }
+  }
 }
 
-fn main() { print_sheet("Ann\nOslo\n34\nBo\n29\nCy\nLima\n41".lines()) }
+fn main() { print_sheet("Ann\nOslo\n34\nBo\n29\nCy".lines()) }
 ```
 ```
-name	city	age
-Ann	Oslo	34
-Bo		29
-Cy	Lima	41
+record	name	city	age
+0	Ann	Oslo	34
+1	Bo		29
 ```
+**Print the damage too,** or a record that was skipped is gone without a word. These lines go to
+standard error:
+```
+no city before line 5
+skipped Cy at line 6
+```
+The log quotes a value that isn't a plain word, and cuts it short after 1,000 bytes.
+
 The writer quotes a value that has a tab or a line break, which would otherwise shift the columns.
 It also puts a `'` before one that a spreadsheet could run as a formula.
 
@@ -307,7 +325,8 @@ so that a cell has no field in `places`. It can't tell if you pass other fields,
 - That it's fast enough, by reading two tables of a million values with each kind of test,
   assessing two in which nearly all are unsure, and making the rows of three. The figures above were
   measured by hand.
-- That the tab-separated lines come out as shown.
+- That the spreadsheet example prints what's shown, and that each of its lines is in the table or is
+  reported as skipped.
 - That a separate program with other types, such as F64 and Text, can import it and be released.
 
 In case a claim is wrong, `read` is also compared with two slow models, on costs and doubts up to

@@ -10,14 +10,25 @@ fn print_sheet(lines: [Str]) {
   reading = regroup.read(lines, fields)
 
   var sheet = csv.Writer.for_people('\t', line_ending: :lf)
+  sheet.write_cell("record")
   for field in fields { sheet.write_cell(field.name) }
   sheet.end_row()
   for row in reading.rows(fields) {
+    sheet.write_cell("{row.record}")
     for entry in row.entries { sheet.write_cell(entry else "") }
     sheet.end_row()
   }
 
   Console.print(sheet.take_text().trim_suffix("\n"))
+
+  // The table leaves out what was skipped. These go to standard error, so it can still be pasted.
+  for damage in reading.damage {
+    line = damage.position + 1
+    match damage.kind {
+      :missing(gap) => Log.line("no {gap.field} before line {line}")
+      :stray | :duplicate => Log.line("skipped {lines[damage.position]} at line {line}")
+    }
+  }
 }
 
-fn main() { print_sheet("Ann\nOslo\n34\nBo\n29\nCy\nLima\n41".lines()) }
+fn main() { print_sheet("Ann\nOslo\n34\nBo\n29\nCy".lines()) }

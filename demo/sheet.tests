@@ -16,20 +16,24 @@ fn printed_for(lines: [Str]) -> Printed {
 fn table_of(lines: [Str]) -> Text { printed_for(lines).table }
 
 test "README.md shows this program, and what it prints" {
-  var stdout = FakeStdout.new()
-  with Console = edit stdout { main() }
+  var stdout = FakeStdout.new(), log = FakeLog.new()
+  with Console = edit stdout, Log = edit log { main() }
   code = example.replace("import regroup", "import local/regroup")
   expect readme.contains("```stet\n{code}```\n```\n{stdout.out.utf8_lossy()}```\n")
+  expect readme.contains("standard error:\n```\n{log.lines.join("\n")}\n```\n")
 }
 
 test "a table is written as tab-separated lines under the fields' names" {
   expect table_of("Ann Oslo 34 Bo 29 Cy Lima 41".words().list())
-    == "name\tcity\tage\nAnn\tOslo\t34\nBo\t\t29\nCy\tLima\t41\n"
+    == "record\tname\tcity\tage\n0\tAnn\tOslo\t34\n1\tBo\t\t29\n2\tCy\tLima\t41\n"
 }
 
 test "a tab or a line break in a value shifts no column, and a formula is marked" {
-  expect csv.rows(table_of(["a\tb\nc", "Oslo", "34", "=1+1", "Lima", "29"]), '\t')
-    == [["name", "city", "age"], ["a\tb\nc", "Oslo", "34"], ["'=1+1", "Lima", "29"]]
+  expect csv.rows(table_of(["a\tb\nc", "Oslo", "34", "=1+1", "Lima", "29"]), '\t') == [
+    ["record", "name", "city", "age"],
+    ["0", "a\tb\nc", "Oslo", "34"],
+    ["1", "'=1+1", "Lima", "29"],
+  ]
 }
 
 test "a record that's cut off and skipped is reported" {
