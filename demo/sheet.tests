@@ -97,3 +97,10 @@ fn pass_skipped(lines: [Str], first: Int, reports: [Text], edit accounted_for: L
 
   lines.size
 }
+
+test "blank cells hold their columns" {
+  expect printed_for("Ann\nOslo\n34\n\nLima\n29\nCy\n\n\n".lines()) == Printed {
+    table: "record\tname\tcity\tage\n0\tAnn\tOslo\t34\n1\t\tLima\t29\n2\tCy\t\t\n",
+    reports: [],
+  }
+}
