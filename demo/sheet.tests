@@ -104,3 +104,29 @@ test "blank cells hold their columns" {
     reports: [],
   }
 }
+
+// An empty cell may be pasted as an empty line, or as one with only whitespace.
+type Content = filled | empty | space
+
+fn Content.text(self, filling: Str) -> Text {
+  match self {
+    :filled => filling
+    :empty => ""
+    :space => " "
+  }
+}
+
+test "a whole table comes back as it was, whichever of its cells are blank" (
+  drawn: List<(Content, Content, Content)>,
+) {
+  var lines = List<Text>(), expected: List<List<Text>> = [["record", "name", "city", "age"]]
+  for index, (name, city, age) in drawn {
+    cells: List<Text> = [name.text("Name {index}"), city.text("City {index}"), age.text("{index}")]
+    lines += cells
+    expected.push(["{index}"] + cells)
+  }
+
+  printed = printed_for(lines.map(line => line[..]))
+  expect csv.rows(printed.table, '\t') == expected
+  expect printed.reports == []
+}
