@@ -48,6 +48,13 @@ A test is a named function, or a call with `_` for the value, as in `is_between(
 a closure. Names and values can be of any type that can be copied and compared. If your values are a
 `List<Text>` and your tests take a `Str`, say so with `Field<Str, Text>.new(…)`.
 
+**A blank is a value like any other,** and the package can't tell what yours mean.
+- Where a blank is an empty cell, have the fields' tests accept it, so that it holds its column. The
+  spreadsheet example below does. If they reject it, it's skipped, and a table that was whole can
+  come back shifted.
+- Where blanks only separate records, have the tests reject them, as the example above does, or
+  remove them from the list first. If the tests accept them, they're taken for cells.
+
 ## What comes back
 `read(values, fields)` never refuses a list for what's in it, since any value can be skipped. **So
 look at `damage`** before you trust the records. Positions and indexes count from 0.
@@ -173,9 +180,10 @@ prints one as tab-separated lines.
 import csv
 import local/regroup { Field }
 
-fn is_age(text: Str) -> Bool { text.to_int() is not none }
+// Here a blank line is an empty cell. Both tests accept one, so that it holds its column.
+fn is_age(text: Str) -> Bool { text.is_blank() or text.to_int() is not none }
 
-fn is_word(text: Str) -> Bool { not text.is_blank() and not is_age(text) }
+fn is_word(text: Str) -> Bool { text.is_blank() or not is_age(text) }
 
 fn print_sheet(lines: [Str]) {
   fields = [Field.new("name", is_word), Field.new("city", is_word), Field.new("age", is_age)]
@@ -325,8 +333,8 @@ so that a cell has no field in `places`. It can't tell if you pass other fields,
 - That it's fast enough, by reading two tables of a million values with each kind of test,
   assessing two in which nearly all are unsure, and making the rows of three. The figures above were
   measured by hand.
-- That the spreadsheet example prints what's shown, and that each of its lines is in the table or is
-  reported as skipped.
+- That the spreadsheet example prints what's shown, that each line it's given is in the table or is
+  reported as skipped, and that a whole table comes back as it was, whichever cells are blank.
 - That a separate program with other types, such as F64 and Text, can import it and be released.
 
 In case a claim is wrong, `read` is also compared with two slow models, on costs and doubts up to

@@ -1,9 +1,10 @@
 import csv
 import regroup { Field }
 
-fn is_age(text: Str) -> Bool { text.to_int() is not none }
+// Here a blank line is an empty cell. Both tests accept one, so that it holds its column.
+fn is_age(text: Str) -> Bool { text.is_blank() or text.to_int() is not none }
 
-fn is_word(text: Str) -> Bool { not text.is_blank() and not is_age(text) }
+fn is_word(text: Str) -> Bool { text.is_blank() or not is_age(text) }
 
 fn print_sheet(lines: [Str]) {
   fields = [Field.new("name", is_word), Field.new("city", is_word), Field.new("age", is_age)]
