@@ -1,5 +1,6 @@
 // Lists that a user might paste, and the table that each should give.
-import regroup { Doubt, Field, Row }
+import regroup { Doubt, Field, Reading, Row }
+import runtime
 import sim
 import tasks
 
@@ -119,4 +120,59 @@ test "too few fields are refused, so that no value is dropped" {
   expect tasks.isolated(() => {
     regroup.read(["Ann", "34"], [word("name"), number("age")]).rows([word("name")]).size
   }) fails tasks.StopReport { .. }
+}
+
+const too_few = "the list was read with more fields than these"
+const other_name = "a value was read into a field with another name than its column has"
+
+// The message that `rows` stops with, or none if it returns.
+fn refusal<Name: Equal>(reading: Reading<Name, Str>, fields: [Field<Name, Str>]) -> Text? {
+  sim.allow_panics(1)
+  _ = tasks.isolated(() => reading.rows(fields).size) catch tasks.StopReport(_) {
+    return (runtime.last_stop() else panic("the call was just stopped")).message
+  }
+
+  none
+}
+
+test "fields that were reordered, shifted, renamed or left out are refused" {
+  values = "Ann 34 Bo 29".words().list()
+  fields = [word("name"), number("age")]
+  reading = each(regroup.read(values, fields), regroup.assess(values, fields).reading)
+  expect refusal(reading, [number("age"), word("name")]) == other_name
+  expect refusal(reading, [number("id"), word("name"), number("age")]) == other_name
+  expect refusal(reading, [word("name"), number("years")]) == other_name
+  expect refusal(reading, [word("name")]) == too_few
+  expect shown(reading.rows(fields + [word("city")])) == "0: Ann, 34, _; 1: Bo, 29, _"
+}
+
+fn is_state(text: Str) -> Bool { text == "LA" or text == "NY" }
+
+test "so they are for a better fit" {
+  name = Field.graded("name", doubt_of_word(_, "Ann Bo Cy"))
+  city = Field.graded("city", doubt_of_word(_, "Oslo Rome Lima"))
+  state = Field.new("state", is_state).optional()
+  values = "Ann Oslo Bo Cy Lima Ann Oslo NY".words().list()
+  better = regroup.assess(values, [name, city, state]).better_fit else panic("Bo's city is lost")
+  expect refusal(better, [city, name, state]) == other_name
+  expect refusal(better, [name, city, state]) is none
+}
+
+fn named<Name>(take first: Name, take second: Name) -> List<Field<Name, Str>> {
+  [Field.new(first, is_word), Field.new(second, is_number)]
+}
+
+const nan = 0.0 / 0.0
+
+test "the fields that a list was read with are never refused, whatever their names" {
+  values = ["Ann", "34"]
+  expect shown(regroup.read(values, named("x", "x")).rows(named("x", "x"))) == "0: Ann, 34"
+  fields = named(each(nan, 1.0), each(nan, 1.0))
+  expect shown(regroup.read(values, fields).rows(fields)) == "0: Ann, 34"
+}
+
+test "a name that isn't equal to itself doesn't pass for one that is" {
+  values = ["Ann", "34"]
+  expect refusal(regroup.read(values, named(nan, 1.0)), named(2.0, 1.0)) == other_name
+  expect refusal(regroup.read(values, named(2.0, 1.0)), named(nan, 1.0)) == other_name
 }
