@@ -12,13 +12,21 @@ pub data Row<Value> {
 // Returns a row for each record, in order. An entry holds one value, so each further value of a
 // repeatable field continues its record on a new row. Pass the fields that the list was read with.
 // Their tests aren't run.
-pub fn Reading.rows<Name, Value: Copy>(self, fields: [Field<Name, Value>]) -> List<Row<Value>> {
+pub fn Reading.rows<Name: Equal, Value: Copy>(
+  self,
+  fields: [Field<Name, Value>],
+) -> List<Row<Value>> {
   claim terminates
   claim run_test never called
   claim every row in result { row.entries.size == fields.size }
 
   // No value is in another field's column, or in another record's row.
   claim every row in result { is_from_its_record(self, row) }
+
+  // Whatever fields are passed, no value comes out under another name than it was read with.
+  claim every row in result {
+    are_under_their_names(fields, @records[row.record], row.entries)
+  }
 
   // Each record has its rows in turn, and only gets another for a column that's already filled.
   claim follow_records(result, @records.size)

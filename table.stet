@@ -11,6 +11,21 @@ pub spec fn is_from_its_record<Name, Value>(
     and are_entries_of(reading.places, reading.records[row.record], row.entries)
 }
 
+// Whether the record has each of these values under the name that its column has.
+pub spec fn are_under_their_names<Name: Equal, Value>(
+  fields: [Field<Name, Value>],
+  record: Record<Name, Value>,
+  entries: [Value?],
+) -> Bool {
+  entries.size == fields.size and every column, entry in entries {
+    if entry is some(value) {
+      any cell in record.cells {
+        identical(cell.value, value) and not are_other_names(cell.field, fields[column].name)
+      }
+    }
+  }
+}
+
 // Whether the rows go through this many records in order. A record only has a further row if that
 // fills a column which the row above has filled too.
 pub spec fn follow_records<Value>(rows: [Row<Value>], count: Int) -> Bool {
@@ -69,6 +84,11 @@ spec fn are_entries_of<Name, Value>(
       }
     }
   }
+}
+
+// `==` says nothing of two names if neither is equal to itself, as a NaN isn't.
+spec fn are_other_names<Name: Equal>(first: Name, second: Name) -> Bool {
+  first != second and (first == first or second == second)
 }
 
 spec fn share_a_column<Value>(upper: [Value?], lower: [Value?]) -> Bool {

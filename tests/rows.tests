@@ -176,3 +176,38 @@ test "a name that isn't equal to itself doesn't pass for one that is" {
   expect refusal(regroup.read(values, named(nan, 1.0)), named(2.0, 1.0)) == other_name
   expect refusal(regroup.read(values, named(2.0, 1.0)), named(nan, 1.0)) == other_name
 }
+
+table Label | number: F64 {
+  first     | 1.0
+  second    | 2.0
+  unequal   | nan
+}
+
+type Labels = List<Label> where it.size <= 3
+type Column = Int where 0 <= it < 3
+
+fn is_column(text: Str, column: Int) -> Bool { text.to_int() == column }
+
+// Each field only takes its own index, so a value says which column it belongs in.
+fn labeled(labels: [Label]) -> List<Field<F64, Str>> {
+  List.filled_by(labels.size, at => Field.new(labels[at].number, is_column(_, at)).optional())
+}
+
+test "other fields are refused just if a value's column is gone or has another name" (
+  read_with: Labels,
+  asked_for: Labels,
+  columns: List<Column>,
+) {
+  texts: List<Text> = columns.map(column => "{column}")
+  reading = regroup.read(texts.map(text => text[..]), labeled(read_with))
+  is_misplaced = columns.any(column => {
+    read_with.get(column) is some(label) and asked_for.get(column) != label
+  })
+
+  expect (refusal(reading, labeled(asked_for)) is not none) == is_misplaced
+  if is_misplaced { return }
+
+  expect reading.rows(labeled(asked_for)) == reading.rows(labeled(read_with)).map(row => {
+    Row { ..row, entries: List.filled_by(asked_for.size, at => row.entries.get(at) else none) }
+  })
+}
