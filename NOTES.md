@@ -1,11 +1,10 @@
 # Notes
 
 ## Open questions about the spec
-- **How should a table show a repeatable field that got several values?** The ticket for `rows` asks
-  for one row for each record and a single value in each entry, which would lose all but one of
-  them. Rule 1 outranks that, so such a record continues on more rows, each with the record's index.
-  Every other record has just one row. The other ways are to refuse such a reading, or to let an
-  entry hold a list.
+- **Should `rows` accept two different names of which neither is equal to itself,** such as
+  (NaN, 1) and (NaN, 2)? `==` can't tell them from one name and its copy, so rules 13 and 14 clash.
+  Rule 14 is kept: they count as a shared name, and swapping their fields isn't noticed. The other
+  way is to refuse every such name, even in the fields that the list was read with.
 
 ## Rules that must always hold
 1. None of my values is lost, counted twice or moved out of order. Each is in one field of one
@@ -26,6 +25,8 @@
     total. It has the lowest total of all, and keeps rules 1, 2, 3 and 5.
 11. Every row of a table is as wide as my list of fields.
 12. A value never appears in another field's column, or in another record's row.
+13. A value never comes out under a field with another name.
+14. With the fields that I read with, I always get my rows.
 
 ## Other rules
 - SPEC.md's "repeated" has two meanings. A *repeatable* field takes several values in a row, which
@@ -49,5 +50,7 @@
   So a field's second value starts a new row, and the record's later fields follow it on that row.
 - Fields that share a name have a column each.
 - An empty entry differs from every value, even an empty text or a value that's itself none.
+- Only a column that gets a value has its name checked. So a field that no record filled can be
+  renamed, or left off the end.
 - Making a table runs no field's test. Its time and memory grow only with the table's size, however
-  many values were skipped.
+  many values were skipped, apart from comparing a name for each value.

@@ -245,8 +245,16 @@ counting them. If Cy has two phones, the rows are:
 | 0 | | +1 555 0103 | 41 |
 
 Pass the fields that you read the list with, in the same order, since a value's column is the index
-that its field had then. Their tests aren't run. Time and memory grow only with the table's size,
-and 100,000 rows of ten numbers take about 10 ms.
+that its field had then. **`rows` panics if a value's column is absent, or has another name** than
+the field that it was read into. So you can add fields at the end, but to reorder or rename the
+columns, do that as you print the rows.
+
+Only the names are compared, so they have to be of a type with `==`. **Swapping fields that share a
+name can't be noticed.** A name that isn't equal to itself, such as a NaN, is no obstacle, but all
+such names count as the same one.
+
+The fields' tests aren't run. Time and memory grow only with the table's size, apart from comparing
+a name for each value, and 100,000 rows of ten numbers take about 10 ms.
 
 ## What's proved
 `read` returns whenever the fields' tests do, for up to 35 trillion values and as many fields. No
@@ -321,8 +329,10 @@ under `must not panic`.
 `read` and `assess` panic at once if they're given more than 2^45 values or fields, since the
 penalty might not fit in an Int. No machine has the memory to read that many.
 
-`rows` panics if a value's field is beyond the list that you pass, or if you've edited the reading
-so that a cell has no field in `places`. It can't tell if you pass other fields, or reorder them.
+`rows` checks each value on every call. It panics if the value's field is beyond the list that you
+pass, if the field in that column has another name, or if you've edited the reading so that a cell
+has no field in `places`. It's proved that with this check, whatever fields you pass, no value comes
+out under another name than it was read with. Names that aren't equal to themselves count as one.
 
 ## What's only tested
 - That the cheapest reading is also the right one, with the default costs and tests that tell the

@@ -11,7 +11,7 @@ pub data Row<Value> {
 
 // Returns a row for each record, in order. An entry holds one value, so each further value of a
 // repeatable field continues its record on a new row. Pass the fields that the list was read with.
-// Their tests aren't run.
+// It panics if a value's column is absent, or has another name. The fields' tests aren't run.
 pub fn Reading.rows<Name: Equal, Value: Copy>(
   self,
   fields: [Field<Name, Value>],
@@ -95,6 +95,10 @@ pub fn Reading.rows<Name: Equal, Value: Copy>(
       }
 
       if field >= fields.size { panic("the list was read with more fields than these") }
+      if not is_same_name(cell.field, fields[field].name) {
+        panic("a value was read into a field with another name than its column has")
+      }
+
       if entries[field] is not none {
         rows.push(Row { record: index, entries })
         entries = List<Value?>.filled(fields.size, none)
@@ -108,4 +112,9 @@ pub fn Reading.rows<Name: Equal, Value: Copy>(
   }
 
   rows
+}
+
+// A name such as a NaN isn't equal to itself, and mustn't get its own field refused.
+fn is_same_name<Name: Equal>(first: Name, second: Name) -> Bool {
+  first == second or (first != first and second != second)
 }
