@@ -311,7 +311,9 @@ table.stet.
 - The proofs are checked here with Int and Str for the names and the values. For your own types and
   tests, a rule is only proved when a claim of yours relies on it.
 - These are proved for Int only, with tests that look their answer up in a table of any contents:
-  - `read`, `assess` and `rows` don't panic, and `rows` runs no test.
+  - `read`, `assess` and `rows` don't panic, and `rows` runs no test. That `rows` doesn't panic on a
+    reading from `read` is also proved for names that are F64, NaN included, and with further fields
+    at the end.
   - The two rules on multiplying the doubts.
   - The three points on a field from `Field.new`.
 - If fields share a name, a report doesn't say which of them is empty, and `get` looks in them all.
@@ -339,6 +341,7 @@ out under another name than it was read with. Names that aren't equal to themsel
   columns apart. Every other row has a cell lost, a cell doubled or a stray value. With graded tests
   that accept each other's values it's every fourth row, and faults that cancel out read as clean.
 - That where those faults cancel out, each wrong record is unsure, and the better fit is the table.
+- That `rows` refuses other fields only if a value's column is absent or has another name.
 - The default costs and leeway.
 - That it's fast enough, by reading two tables of a million values with each kind of test,
   assessing two in which nearly all are unsure, and making the rows of three. The figures above were

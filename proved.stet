@@ -64,6 +64,25 @@ pub fn rows_of_any_reading(
   tables
 }
 
+pub fn field_named_by_float(name: F64, doubts: Map<Int, Doubt>) -> Field<F64, Int> {
+  Field.graded(name, look_up(_, doubts))
+}
+
+// That holds for names that aren't equal to themselves too, and with more fields at the end.
+pub fn rows_with_any_names(
+  values: [Int],
+  fields: [Field<F64, Int>],
+  further: [Field<F64, Int>],
+  costs: Costs,
+) -> List<List<Row<Int>>> {
+  require values.size <= 35_000_000_000_000 and fields.size + further.size <= 35_000_000_000_000
+  claim never panics
+  claim terminates
+
+  reading = regroup.read(values, fields, costs)
+  [reading.rows(fields), reading.rows(fields + further)]
+}
+
 // A caller's test may be slow, so it runs once for each value, whichever kind of field has it.
 // `read`'s own count only sees the calls that go through `run_test`.
 pub fn read_with_both_kinds(

@@ -64,6 +64,14 @@ fn count_rows(lines: [Text]) -> Int {
   regroup.read(lines, fields).rows(fields).size
 }
 
+fn count_rows_by_float(lines: [Text], name: F64) -> Int {
+  require lines.size <= 1_000_000
+  claim never panics
+
+  fields = [Field<F64, Text>.new(name, is_age)]
+  regroup.read(lines, fields).rows(fields).size
+}
+
 fn main() {
   weather = read_weather([2020.0, 640.5, 0.0 / 0.0, 2021.0])
   lines: List<Text> = ["34", "Bo", "41"]
@@ -71,6 +79,7 @@ fn main() {
   Console.print("{count_unsure(lines[..2])} unsure")
   rows = weather_table([2020.0, 640.5, 2021.0])
   Console.print("{rows.map(row => row.entries.map(entry => entry else -1.0))} {count_rows(lines)}")
+  Console.print("{count_rows_by_float(lines, 0.0 / 0.0)} rows under a NaN")
 }
 END
 
@@ -79,4 +88,5 @@ printed=$(out/main)
 echo "$printed"
 [ "$printed" = "[starts(0), joins(1), skipped, starts(0)] 5 [starts(0), skipped, starts(0)]
 1 unsure
-[[2020, 640.5], [2021, -1]] 2" ]
+[[2020, 640.5], [2021, -1]] 2
+2 rows under a NaN" ]
