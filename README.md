@@ -89,7 +89,8 @@ on the scale of the costs. By default, a missing cell weighs as much as two of t
 
 **Have each test reject all that it safely can,** since even the highest doubt is no substitute.
 Where fields accept each other's values, a long run of records can be shifted by a field:
-- Faults that cancel out still read as clean, and go unreported.
+- Faults that cancel out still read as clean, and go unreported. With an optional or repeatable
+  field, so can a single fault, as described below.
 - One doubt far above the rest makes the others count for little. Have the test reject such a value
   instead.
 - Where doubts don't tell the columns apart, two faults can pass for one cheaper fault, and a fault
@@ -102,6 +103,21 @@ sign of that, and `assess` says which records to suspect.
 
 Time and memory grow with the number of values times the number of fields. A million values take
 two or three seconds and 400 MB with 100 fields.
+
+### One fault can read as clean
+Where fields accept each other's values, an optional or repeatable field can absorb a single lost or
+doubled cell. Say that name and city take each other's words with a doubt of 10, and an optional
+state takes only LA and NY. "Ann Oslo Bo Cy Lima Ann Oslo NY" has lost Bo's city. But it reads as
+Ann Oslo, Bo Cy, Lima Ann and Oslo NY, with no damage, since a clean reading wins. In a long list,
+that can shift nearly every record.
+
+**So `assess` such a list, and look for a `better_fit`.** Here that's Ann Oslo, Bo, Cy Lima and Ann
+Oslo NY, and it reports the lost city. Look at `unsure_records` too, since a fault that misplaces
+only a value or two may not give a better fit.
+
+Tests that only say yes or no can hide the loss even then. Say that name and an optional note take
+any word, and the age between them a number. "Ann 34 Bo Cy 41" has lost Bo's age, so Bo becomes
+Ann's note. No record is unsure, and there's no better fit.
 
 ## Which records to check by hand
 `assess(values, fields, costs, leeway)` gives the same reading as `read`, and says where it's a
@@ -159,10 +175,11 @@ other place that allows the lowest total, and the order of places in rule 3 sett
 is a tie, and a negative lead means that there's a better fit. Leads are on the scale of your
 doubts.
 
-**If there's a better fit,** the list probably has faults that cancel out. Compare the lines in its
-`damage` with your source. If they bear it out, mend the list and assess it again, or use the better
-fit in place of your reading, since it's a whole reading of its own. But `unsure_records` and
-`unsure_values` are always about `reading`, so don't apply them to the better fit.
+**If there's a better fit,** the list probably has faults that cancel out, or one that an optional
+or repeatable field has absorbed. Compare the lines in its `damage` with your source. If they bear
+it out, mend the list and assess it again, or use the better fit in place of your reading, since
+it's a whole reading of its own. But `unsure_records` and `unsure_values` are always about
+`reading`, so don't apply them to the better fit.
 
 **Sure doesn't mean right.** It only means that no close reading disagrees, and damage that your
 tests can't see leaves no trace. If Ann's city and Bo's name are both lost, Ann gets Bo's city, and
@@ -337,9 +354,10 @@ has no field in `places`. It's proved that with this check, whatever fields you 
 out under another name than it was read with. Names that aren't equal to themselves count as one.
 
 ## What's only tested
-- That the cheapest reading is also the right one, with the default costs and tests that tell the
-  columns apart. Every other row has a cell lost, a cell doubled or a stray value. With graded tests
-  that accept each other's values it's every fourth row, and faults that cancel out read as clean.
+- That the cheapest reading is also the right one, with the default costs, no optional or repeatable
+  field, and tests that tell the columns apart. Every other row has a cell lost, a cell doubled or a
+  stray value. With graded tests that accept each other's values it's every fourth row, and faults
+  that cancel out read as clean.
 - That where those faults cancel out, each wrong record is unsure, and the better fit is the table.
 - That `rows` refuses other fields only if a value's column is absent or has another name.
 - The default costs and leeway.

@@ -1,9 +1,11 @@
 // Lists that README.md warns of, since they can't say which table they came from, and its remedies.
-import regroup { Damage, Field, Reading }
+import regroup { Damage, Doubt, Field, Gap, Reading }
 
 fn is_word(text: Str) -> Bool { text.size > 0 and text.bytes.all(byte => byte.is_letter()) }
 
 fn is_word_or_blank(text: Str) -> Bool { is_word(text) or text.is_blank() }
+
+fn is_number(text: Str) -> Bool { text.size > 0 and text.bytes.all(byte => byte.is_digit()) }
 
 // Each record's values, as in "Ann Oslo".
 fn records_of(reading: Reading<Str, Str>) -> List<Text> {
@@ -11,6 +13,10 @@ fn records_of(reading: Reading<Str, Str>) -> List<Text> {
 }
 
 fn stray(position: Size) -> Damage<Str> { Damage { position, kind: :stray } }
+
+fn missing(field: Str, record: Size, position: Size) -> Damage<Str> {
+  Damage { position, kind: :missing(Gap { record, field }) }
+}
 
 test "a blank only holds its column if the tests accept it" {
   lines = "Ann,Oslo,Bo,,Cy,Lima,Di,Kyiv,Ed,,Fi,Bern".split(',').list()
@@ -32,4 +38,65 @@ test "a blank between records is only left out if the tests reject it" {
 
   fields = [Field.new("name", is_word_or_blank), Field.new("city", is_word_or_blank)]
   expect records_of(regroup.read(lines, fields)) == ["Ann Oslo", " Bo", "Rome ", "Cy Lima"]
+}
+
+fn doubt_of_word(word: Str, own_words: Str) -> Doubt? {
+  if own_words.words().has(word) { 0 } else { 10 }
+}
+
+fn is_state(text: Str) -> Bool { text == "LA" or text == "NY" }
+
+fn homes() -> List<Field<Str, Str>> {
+  [
+    Field.graded("name", doubt_of_word(_, "Ann Bo Cy")),
+    Field.graded("city", doubt_of_word(_, "Oslo Rome Lima")),
+    Field.new("state", is_state).optional(),
+  ]
+}
+
+test "an optional field can absorb one lost cell, which the better fit finds" {
+  assessment = regroup.assess("Ann Oslo Bo Cy Lima Ann Oslo NY".words().list(), homes())
+  expect records_of(assessment.reading) == ["Ann Oslo", "Bo Cy", "Lima Ann", "Oslo NY"]
+  expect assessment.reading.damage.is_empty()
+  expect assessment.unsure_records == [1, 2, 3]
+
+  better = assessment.better_fit else panic("Bo's city is lost")
+  expect records_of(better) == ["Ann Oslo", "Bo", "Cy Lima", "Ann Oslo NY"]
+  expect better.damage == [missing("city", record: 1, position: 3)]
+}
+
+test "so it can if its only value is a thousand rows below" {
+  var rows: List<Text> = List.filled_by(1000, row => ["Ann Oslo", "Bo Rome", "Cy Lima"][row % 3])
+  rows[3] = "Ann"
+  rows[990] = "Ann Oslo NY"
+  pasted = rows.join(" ")
+  assessment = regroup.assess(pasted.words().list(), homes())
+  expect assessment.reading.damage.is_empty()
+  expect records_of(assessment.reading)[4..].count(record => not rows.has(record)) == 987
+
+  better = assessment.better_fit else panic("Ann's city is lost")
+  expect records_of(better) == rows
+  expect better.damage == [missing("city", record: 3, position: 7)]
+}
+
+// Skipping the duplicate weighs just as much as the one bad fit, so it's no better.
+test "a repeatable field can absorb one doubled cell, and then its record is unsure" {
+  fields = [homes()[0], homes()[1].repeatable()]
+  assessment = regroup.assess("Ann Oslo Bo Bo Rome".words().list(), fields)
+  expect records_of(assessment.reading) == ["Ann Oslo Bo", "Bo Rome"]
+  expect assessment.reading.damage.is_empty()
+  expect assessment.unsure_records == [0, 1] and assessment.better_fit is none
+}
+
+test "tests that only say yes or no can hide the loss from assess too" {
+  assessment = regroup.assess("Ann 34 Bo Cy 41".words().list(), [
+    Field.new("name", is_word),
+    Field.new("age", is_number),
+    Field.new("note", is_word).optional(),
+  ])
+
+  expect records_of(assessment.reading) == ["Ann 34 Bo", "Cy 41"]
+  expect assessment.reading.records[0].get("note") == "Bo"
+  expect assessment.reading.damage.is_empty()
+  expect assessment.unsure_records.is_empty() and assessment.better_fit is none
 }
