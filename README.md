@@ -119,6 +119,15 @@ Tests that only say yes or no can hide the loss even then. Say that name and an 
 any word, and the age between them a number. "Ann 34 Bo Cy 41" has lost Bo's age, so Bo becomes
 Ann's note. No record is unsure, and there's no better fit.
 
+### A nearly empty record can take the next one's values
+With name, age, phone, mail and date, "Ann 34 +1 a@x 1/1 Bo Cy 41 +3 c@x 3/3" gives Bo all of Cy's
+values, and skips Cy. The list can't say whether one of those names is a stray, and a stray costs 3,
+where Bo's four missing cells cost 8. If you have such records, either of these keeps Bo and Cy
+apart:
+- Make the fields that are often absent `optional()`. With all but the name optional, this is clean.
+- Make a stray cost more than the cells that such a record lacks, here `Costs { stray: 9 }`. Bo's
+  four cells are then reported missing. But a real stray that a field accepts can become a record.
+
 ## Which records to check by hand
 `assess(values, fields, costs, leeway)` gives the same reading as `read`, and says where it's a
 guess. Here a city and a name were lost, so the list reads as clean, with its middle shifted.

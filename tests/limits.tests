@@ -1,5 +1,5 @@
 // Lists that README.md warns of, since they can't say which table they came from, and its remedies.
-import regroup { Damage, Doubt, Field, Gap, Reading }
+import regroup { Costs, Damage, Doubt, Field, Gap, Reading }
 
 fn is_word(text: Str) -> Bool { text.size > 0 and text.bytes.all(byte => byte.is_letter()) }
 
@@ -99,4 +99,38 @@ test "tests that only say yes or no can hide the loss from assess too" {
   expect assessment.reading.records[0].get("note") == "Bo"
   expect assessment.reading.damage.is_empty()
   expect assessment.unsure_records.is_empty() and assessment.better_fit is none
+}
+
+fn has_mark(text: Str, mark: Str) -> Bool { text.contains(mark) }
+
+fn contacts() -> List<Field<Str, Str>> {
+  [
+    Field.new("name", is_word),
+    Field.new("age", is_number),
+    Field.new("phone", has_mark(_, "+")),
+    Field.new("mail", has_mark(_, "@")),
+    Field.new("date", has_mark(_, "/")),
+  ]
+}
+
+const bo_has_only_a_name = "Ann 34 +1 a@x 1/1 Bo Cy 41 +3 c@x 3/3"
+
+test "a nearly empty record takes the next one's values" {
+  reading = regroup.read(bo_has_only_a_name.words().list(), contacts())
+  expect records_of(reading) == ["Ann 34 +1 a@x 1/1", "Bo 41 +3 c@x 3/3"]
+  expect reading.damage == [stray(6)]
+}
+
+test "it doesn't if the fields that it lacks are optional" {
+  fields = contacts().map(field => if field.name == "name" { field } else { field.optional() })
+  reading = regroup.read(bo_has_only_a_name.words().list(), fields)
+  expect records_of(reading) == ["Ann 34 +1 a@x 1/1", "Bo", "Cy 41 +3 c@x 3/3"]
+  expect reading.damage.is_empty()
+}
+
+test "nor if a stray costs more than the cells that it lacks" {
+  reading = regroup.read(bo_has_only_a_name.words().list(), contacts(), Costs { stray: 9 })
+  expect records_of(reading) == ["Ann 34 +1 a@x 1/1", "Bo", "Cy 41 +3 c@x 3/3"]
+  expect reading.damage
+    == ["age", "phone", "mail", "date"].map(field => missing(field, record: 1, position: 6))
 }
