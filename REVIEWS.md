@@ -1,4 +1,9 @@
 # Reviews
+Each review describes the commit that it names. Since then, the owner has decided these gaps:
+- 3: `rows` refuses fields that would put a value under another name.
+- 6 and 11: the spreadsheet example prints its damage, and its tests accept blanks.
+- 7: a record with several values in a field takes several rows, as built.
+- 9, 10 and 12: the readings stay, and README.md gives each limit.
 
 ## 2027-01-09, at ec27c67
 **No bug found.** Everything was tried from separate programs that import the package.
