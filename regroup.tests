@@ -1,4 +1,4 @@
-fn is_number(text: Str) -> Bool { text.to_int() is not none }
+import ./tests/helpers { is_number }
 
 // Accepts any text but a number, and prefers one that starts with a capital.
 fn doubt_of_name(text: Str) -> Doubt? {

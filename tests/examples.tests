@@ -1,18 +1,6 @@
 // Lists that a user might paste, and how each should be read.
 import regroup { Cell, Costs, Damage, Doubt, Field, Gap, Penalty, Reading, Skipped }
-
-fn is_anything(_text: Str) -> Bool { true }
-
-fn is_word(text: Str) -> Bool { text.bytes.all(byte => byte.is_letter()) }
-
-fn is_number(text: Str) -> Bool { text.to_int() is not none }
-
-fn is_phone(text: Str) -> Bool { text.starts_with("+") }
-
-// Accepts any word, but prefers those that it knows.
-fn doubt_of_word(text: Str, known: [Text]) -> Doubt? {
-  if known.any(word => word == text) { 0 } else if is_word(text) { 10 } else { none }
-}
+import ./helpers { homes, is_anything, is_number, is_phone, is_word }
 
 fn people() -> List<Field<Str, Str>> {
   [Field.new("name", is_word), Field.new("city", is_word), Field.new("age", is_number)]
@@ -20,12 +8,6 @@ fn people() -> List<Field<Str, Str>> {
 
 fn contacts() -> List<Field<Str, Str>> {
   [Field.new("name", is_word), Field.new("phone", is_phone).optional().repeatable()]
-}
-
-fn homes() -> List<Field<Str, Str>> {
-  names: List<Text> = ["Ann", "Bo", "Cy"]
-  cities: List<Text> = ["Oslo", "Rome", "Lima"]
-  [Field.graded("name", doubt_of_word(_, names)), Field.graded("city", doubt_of_word(_, cities))]
 }
 
 // The records of some words, as in "name=Ann age=30; name=Bo".

@@ -1,38 +1,15 @@
 // How fit counts against damage, with graded tests that accept each other's values.
-import regroup { Damage, Doubt, Field, Gap, Penalty, Reading }
-
-// A field's own words fit perfectly, "--" is rejected, and any other word gets the same doubt.
-fn doubt_of_word(word: Str, own_words: Str, doubt: Doubt) -> Doubt? {
-  if word == "--" { none } else if own_words.words().has(word) { 0 } else { doubt }
-}
-
-fn field(name: Str, own_words: Str, doubt: Doubt = 10) -> Field<Str, Str> {
-  Field.graded(name, doubt_of_word(_, own_words, doubt))
-}
-
-fn homes(doubt: Doubt = 10) -> List<Field<Str, Str>> {
-  [field("name", "Ann Bo Cy", doubt), field("city", "Oslo Rome Lima", doubt)]
-}
-
-// Each record's values, as in "Ann Oslo".
-fn rows_of(reading: Reading<Str, Str>) -> List<Text> {
-  reading.records.map(record => record.cells.map(cell => cell.value).join(" "))
-}
-
-fn missing(field: Str, record: Size, position: Size) -> Damage<Str> {
-  Damage { position, kind: :missing(Gap { record, field }) }
-}
-
-fn thousand_rows(cycle: [Text]) -> List<Text> { List.filled_by(1000, row => cycle[row % 3]) }
+import regroup { Damage, Doubt, Field, Penalty, Reading }
+import ./helpers { doubt_of_word, graded_word, homes, missing, records_of, thousand_rows }
 
 test "a lost cell isn't blamed on two equal neighbors far below it" {
-  var rows = thousand_rows(["Ann Oslo", "Bo Rome", "Cy Lima"])
+  var rows = thousand_rows()
   rows[3] = "Ann"
   rows[990] = "Paris Paris"
   pasted = rows.join(" ")
   reading = regroup.read(pasted.words().list(), homes())
   expect reading.damage == [missing("city", record: 3, position: 7)]
-  expect rows_of(reading) == rows and reading.skipped.is_empty()
+  expect records_of(reading) == rows and reading.skipped.is_empty()
   expect reading.penalty == Penalty { damage: 2, doubt: 20 }
 }
 
@@ -41,17 +18,17 @@ test "two lost cells in three columns don't pass for one stray" {
   rows[3] = "Ann cat"
   rows[990] = "Ann cat"
   pasted = rows.join(" ")
-  reading = regroup.read(pasted.words().list(), homes() + [field("pet", "cat dog fish")])
+  reading = regroup.read(pasted.words().list(), homes() + [graded_word("pet", "cat dog fish")])
   expect reading.damage
     == [missing("city", record: 3, position: 10), missing("city", record: 990, position: 2970)]
-  expect rows_of(reading) == rows
+  expect records_of(reading) == rows
   expect reading.penalty == Penalty { damage: 4 }
 }
 
 test "a better fit is worth more damage, on any scale of doubts" {
   doubt: Doubt = each(10, 60_000)
   reading = regroup.read("Ann Bo Rome Cy Lima Paris Paris".words().list(), homes(doubt))
-  expect rows_of(reading) == ["Ann", "Bo Rome", "Cy Lima", "Paris Paris"]
+  expect records_of(reading) == ["Ann", "Bo Rome", "Cy Lima", "Paris Paris"]
   expect reading.damage == [missing("city", record: 0, position: 1)]
   expect reading.penalty == Penalty { damage: 2, doubt: 2 * Int(doubt) }
 }
@@ -64,19 +41,19 @@ fn doubt_of_name(word: Str, doubt_of_bern: Doubt?) -> Doubt? {
 fn read_with_bern(doubt_as_name: Doubt?) -> Reading<Str, Str> {
   regroup.read("Ann Bo Rome Cy Lima Paris Paris Ann Bern".words().list(), [
     Field.graded("name", doubt_of_name(_, doubt_as_name)),
-    field("city", "Oslo Rome Lima Bern"),
+    graded_word("city", "Oslo Rome Lima Bern"),
   ])
 }
 
 test "a total that's lower by one wins" {
   reading = read_with_bern(29)
-  expect rows_of(reading) == ["Ann", "Bo Rome", "Cy Lima", "Paris Paris", "Ann Bern"]
+  expect records_of(reading) == ["Ann", "Bo Rome", "Cy Lima", "Paris Paris", "Ann Bern"]
   expect reading.penalty == Penalty { damage: 2, doubt: 20 }
 }
 
 test "of equal totals, the one with less damage wins" {
   reading = read_with_bern(30)
-  expect rows_of(reading) == ["Ann Bo", "Rome Cy", "Lima Paris", "Ann Bern"]
+  expect records_of(reading) == ["Ann Bo", "Rome Cy", "Lima Paris", "Ann Bern"]
   expect reading.damage == [Damage { position: 6, kind: :duplicate }]
   expect reading.penalty == Penalty { damage: 1, doubt: 50 }
 }
@@ -88,20 +65,20 @@ test "one doubt far above the rest makes the others count for little, but a reje
 
 test "one stray doesn't get every doubtful value thrown out" {
   reading = regroup.read("Zed Bern -- Ann Oslo".words().list(), homes(60_000))
-  expect rows_of(reading) == ["Zed Bern", "Ann Oslo"]
+  expect records_of(reading) == ["Zed Bern", "Ann Oslo"]
   expect reading.damage == [Damage { position: 2, kind: :stray }]
   expect reading.penalty == Penalty { damage: 3, doubt: 120_000 }
 }
 
 test "a clean reading wins, though a damaged one has a lower total" {
   reading = regroup.read("Oslo Ann Rome Bo Lima Cy Oslo Ann".words().list(), homes())
-  expect rows_of(reading) == ["Oslo Ann", "Rome Bo", "Lima Cy", "Oslo Ann"]
+  expect records_of(reading) == ["Oslo Ann", "Rome Bo", "Lima Cy", "Oslo Ann"]
   expect reading.penalty == Penalty { doubt: 80 }
 }
 
 test "once there's no clean reading, the lowest total wins" {
   reading = regroup.read("Oslo Ann Rome Bo Lima Cy Oslo Ann --".words().list(), homes())
-  expect rows_of(reading) == ["Oslo", "Ann Rome", "Bo Lima", "Cy Oslo", "Ann"]
+  expect records_of(reading) == ["Oslo", "Ann Rome", "Bo Lima", "Cy Oslo", "Ann"]
   expect reading.damage == [
     missing("name", record: 0, position: 0),
     Damage { position: 8, kind: :stray },

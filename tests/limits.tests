@@ -1,22 +1,10 @@
 // Lists that README.md warns of, since they can't say which table they came from, and its remedies.
-import regroup { Costs, Damage, Doubt, Field, Gap, Reading }
-
-fn is_word(text: Str) -> Bool { text.size > 0 and text.bytes.all(byte => byte.is_letter()) }
+import regroup { Costs, Field }
+import ./helpers {
+  homes, homes_with_optional_state, is_number, is_word, missing, records_of, stray, thousand_rows,
+}
 
 fn is_word_or_blank(text: Str) -> Bool { is_word(text) or text.is_blank() }
-
-fn is_number(text: Str) -> Bool { text.size > 0 and text.bytes.all(byte => byte.is_digit()) }
-
-// Each record's values, as in "Ann Oslo".
-fn records_of(reading: Reading<Str, Str>) -> List<Text> {
-  reading.records.map(record => record.cells.map(cell => cell.value).join(" "))
-}
-
-fn stray(position: Size) -> Damage<Str> { Damage { position, kind: :stray } }
-
-fn missing(field: Str, record: Size, position: Size) -> Damage<Str> {
-  Damage { position, kind: :missing(Gap { record, field }) }
-}
 
 test "a blank only holds its column if the tests accept it" {
   lines = "Ann,Oslo,Bo,,Cy,Lima,Di,Kyiv,Ed,,Fi,Bern".split(',').list()
@@ -40,22 +28,9 @@ test "a blank between records is only left out if the tests reject it" {
   expect records_of(regroup.read(lines, fields)) == ["Ann Oslo", " Bo", "Rome ", "Cy Lima"]
 }
 
-fn doubt_of_word(word: Str, own_words: Str) -> Doubt? {
-  if own_words.words().has(word) { 0 } else { 10 }
-}
-
-fn is_state(text: Str) -> Bool { text == "LA" or text == "NY" }
-
-fn homes() -> List<Field<Str, Str>> {
-  [
-    Field.graded("name", doubt_of_word(_, "Ann Bo Cy")),
-    Field.graded("city", doubt_of_word(_, "Oslo Rome Lima")),
-    Field.new("state", is_state).optional(),
-  ]
-}
-
 test "an optional field can absorb one lost cell, which the better fit finds" {
-  assessment = regroup.assess("Ann Oslo Bo Cy Lima Ann Oslo NY".words().list(), homes())
+  assessment =
+    regroup.assess("Ann Oslo Bo Cy Lima Ann Oslo NY".words().list(), homes_with_optional_state())
   expect records_of(assessment.reading) == ["Ann Oslo", "Bo Cy", "Lima Ann", "Oslo NY"]
   expect assessment.reading.damage.is_empty()
   expect assessment.unsure_records == [1, 2, 3]
@@ -66,11 +41,11 @@ test "an optional field can absorb one lost cell, which the better fit finds" {
 }
 
 test "so it can if its only value is a thousand rows below" {
-  var rows: List<Text> = List.filled_by(1000, row => ["Ann Oslo", "Bo Rome", "Cy Lima"][row % 3])
+  var rows = thousand_rows()
   rows[3] = "Ann"
   rows[990] = "Ann Oslo NY"
   pasted = rows.join(" ")
-  assessment = regroup.assess(pasted.words().list(), homes())
+  assessment = regroup.assess(pasted.words().list(), homes_with_optional_state())
   expect assessment.reading.damage.is_empty()
   expect records_of(assessment.reading)[4..].count(record => not rows.has(record)) == 987
 

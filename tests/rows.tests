@@ -1,24 +1,11 @@
 // Lists that a user might paste, and the table that each should give.
-import regroup { Doubt, Field, Reading, Row }
+import regroup { Field, Reading, Row }
 import runtime
 import sim
 import tasks
-
-fn is_word(text: Str) -> Bool { text.size > 0 and text.bytes.all(byte => byte.is_letter()) }
-
-fn is_number(text: Str) -> Bool { text.size > 0 and text.bytes.all(byte => byte.is_digit()) }
-
-fn is_phone(text: Str) -> Bool { text.starts_with("+") }
+import ./helpers { homes, homes_with_optional_state, is_number, is_phone, is_word, number, word }
 
 fn is_empty_text(text: Str) -> Bool { text.is_empty() }
-
-fn doubt_of_word(word: Str, own_words: Str) -> Doubt? {
-  if own_words.words().has(word) { 0 } else { 10 }
-}
-
-fn word(name: Str) -> Field<Str, Str> { Field.new(name, is_word) }
-
-fn number(name: Str) -> Field<Str, Str> { Field.new(name, is_number) }
 
 // Each row after its record's index, as in "1: Bo, _, 29".
 fn shown(rows: [Row<Str>]) -> Text {
@@ -74,11 +61,7 @@ test "nor is a value that's none" {
 }
 
 test "an assessment's reading and its better fit each have a table" {
-  fields = [
-    Field.graded("name", doubt_of_word(_, "Ann Bo Cy")),
-    Field.graded("city", doubt_of_word(_, "Oslo Rome Lima")),
-  ]
-
+  fields = homes()
   values = "Ann Oslo Bo Cy Lima Ann Oslo Bo Rome Lima Bo Rome".words().list()
   assessment = regroup.assess(values, fields)
   expect shown(assessment.reading.rows(fields))
@@ -146,12 +129,8 @@ test "fields that were reordered, shifted, renamed or left out are refused" {
   expect shown(reading.rows(fields + [word("city")])) == "0: Ann, 34, _; 1: Bo, 29, _"
 }
 
-fn is_state(text: Str) -> Bool { text == "LA" or text == "NY" }
-
 test "so they are for a better fit" {
-  name = Field.graded("name", doubt_of_word(_, "Ann Bo Cy"))
-  city = Field.graded("city", doubt_of_word(_, "Oslo Rome Lima"))
-  state = Field.new("state", is_state).optional()
+  [name, city, state] = homes_with_optional_state() else panic("there are three fields")
   values = "Ann Oslo Bo Cy Lima Ann Oslo NY".words().list()
   better = regroup.assess(values, [name, city, state]).better_fit else panic("Bo's city is lost")
   expect refusal(better, [city, name, state]) == other_name

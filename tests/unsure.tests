@@ -1,46 +1,12 @@
 // Lists that a user might paste, and what `assess` should say about each.
-import regroup {
-  Assessment, Costs, Damage, Doubt, Field, Gap, Leeway, Penalty, Place, Reading, UnsureValue,
-}
-
-fn is_word(text: Str) -> Bool { text.bytes.all(byte => byte.is_letter()) }
-
-fn is_number(text: Str) -> Bool { text.bytes.all(byte => byte.is_digit()) }
-
-fn word(name: Str) -> Field<Str, Str> { Field.new(name, is_word) }
-
-fn number(name: Str) -> Field<Str, Str> { Field.new(name, is_number) }
-
-fn doubt_of_nickname(text: Str) -> Doubt? {
-  if is_word(text) { 10 } else { none }
-}
-
-// A field's own words fit perfectly, and any other word gets the same doubt.
-fn doubt_of_word(word: Str, own_words: Str, doubt: Doubt) -> Doubt? {
-  if own_words.words().has(word) { 0 } else { doubt }
-}
-
-fn homes(doubt: Doubt = 10) -> List<Field<Str, Str>> {
-  [
-    Field.graded("name", doubt_of_word(_, "Ann Bo Cy", doubt)),
-    Field.graded("city", doubt_of_word(_, "Oslo Rome Lima", doubt)),
-  ]
-}
+import regroup { Assessment, Costs, Doubt, Field, Leeway, Penalty, Place, UnsureValue }
+import ./helpers { graded_word, homes, missing, number, records_of, thousand_rows, word }
 
 fn assess(words: Str, fields: [Field<Str, Str>], leeway: Leeway) -> Assessment<Str, Str> {
   values = words.words().list()
   assessment = regroup.assess(values, fields, leeway: leeway)
   expect assessment.reading == regroup.read(values, fields)
   assessment
-}
-
-// Each record's values, as in "Ann Oslo".
-fn rows_of(reading: Reading<Str, Str>) -> List<Text> {
-  reading.records.map(record => record.cells.map(cell => cell.value).join(" "))
-}
-
-fn missing(field: Str, record: Size, position: Size) -> Damage<Str> {
-  Damage { position, kind: :missing(Gap { record, field }) }
 }
 
 fn numbers(first: Int, last: Int) -> List<Int> {
@@ -100,9 +66,9 @@ test "a skipped value can be unsure beside a sure record" {
 }
 
 test "a record is unsure if another value might join it" {
-  fields = [word("name"), Field.graded("nickname", doubt_of_word(_, "", 10)).optional()]
+  fields = [word("name"), graded_word("nickname", own_words: "").optional()]
   strict = assess("Ann Bo", fields, leeway: 0)
-  expect rows_of(strict.reading) == ["Ann", "Bo"]
+  expect records_of(strict.reading) == ["Ann", "Bo"]
   expect strict.unsure_values.is_empty() and strict.unsure_records.is_empty()
 
   usual = assess("Ann Bo", fields, leeway: 1)
@@ -112,7 +78,7 @@ test "a record is unsure if another value might join it" {
 }
 
 test "so it is if that value lies beyond a skipped one" {
-  fields = [word("name"), Field.graded("nickname", doubt_of_nickname).optional()]
+  fields = [word("name"), graded_word("nickname", own_words: "").optional()]
   assessment = assess("Ann -- -- Bo", fields, leeway: 1)
   expect assessment.unsure_values == [unsure(3, :joins(1), lead: 10)]
   expect assessment.unsure_records == [0, 1]
@@ -143,7 +109,8 @@ test "two lost cells that cancel out give a better fit, on any scale of doubts" 
   expect assessment.reading.penalty == Penalty { doubt: 60 * scale }
 
   better = assessment.better_fit else panic("there's no better fit")
-  expect rows_of(better) == ["Ann Oslo", "Bo", "Cy Lima", "Ann Oslo", "Bo Rome", "Lima", "Bo Rome"]
+  expect records_of(better)
+    == ["Ann Oslo", "Bo", "Cy Lima", "Ann Oslo", "Bo Rome", "Lima", "Bo Rome"]
   expect better.records[5].get("city") == "Lima"
   expect better.damage
     == [missing("city", record: 1, position: 3), missing("name", record: 5, position: 9)]
@@ -171,13 +138,13 @@ test "the values between them are unsure, and their leads are negative" {
 
 test "sure doesn't mean right, since two neighbors' lost cells can leave no trace" {
   assessment = assess("Ann Rome Cy Lima", homes(), leeway: 1)
-  expect rows_of(assessment.reading) == ["Ann Rome", "Cy Lima"]
+  expect records_of(assessment.reading) == ["Ann Rome", "Cy Lima"]
   expect assessment.unsure_records.is_empty() and assessment.better_fit is none
 }
 
 test "a damaged reading that only ties with the clean one is no better fit" {
   assessment = assess("Oslo Ann Rome Bo", homes(), leeway: 0)
-  expect rows_of(assessment.reading) == ["Oslo Ann", "Rome Bo"]
+  expect records_of(assessment.reading) == ["Oslo Ann", "Rome Bo"]
   expect assessment.reading.penalty == Penalty { doubt: 40 }
   expect assessment.unsure_values == [
     unsure(0, :starts(1), lead: 0),
@@ -191,7 +158,7 @@ test "a damaged reading that only ties with the clean one is no better fit" {
 }
 
 test "two lost cells are found though they are a thousand rows apart" {
-  var rows: List<Text> = List.filled_by(1000, row => ["Ann Oslo", "Bo Rome", "Cy Lima"][row % 3])
+  var rows = thousand_rows()
   rows[3] = "Ann"
   rows[990] = "Oslo"
   pasted = rows.join(" ")
@@ -202,7 +169,7 @@ test "two lost cells are found though they are a thousand rows apart" {
   expect assessment.unsure_records.map(index => Int(index)) == numbers(3, 989)
 
   better = assessment.better_fit else panic("there's no better fit")
-  expect rows_of(better) == rows
+  expect records_of(better) == rows
   expect better.damage
     == [missing("city", record: 3, position: 7), missing("name", record: 990, position: 1979)]
 }
