@@ -13,7 +13,7 @@ fn printed_for(lines: [Str]) -> Printed {
   Printed { table: stdout.out.utf8_lossy(), reports: log.lines }
 }
 
-fn table_of(lines: [Str]) -> Text { printed_for(lines).table }
+fn printed_table(lines: [Str]) -> Text { printed_for(lines).table }
 
 test "README.md shows this program, and what it prints" {
   var stdout = FakeStdout.new(), log = FakeLog.new()
@@ -24,12 +24,12 @@ test "README.md shows this program, and what it prints" {
 }
 
 test "a table is written as tab-separated lines under the fields' names" {
-  expect table_of("Ann Oslo 34 Bo 29 Cy Lima 41".words().list())
+  expect printed_table("Ann Oslo 34 Bo 29 Cy Lima 41".words().list())
     == "record\tname\tcity\tage\n0\tAnn\tOslo\t34\n1\tBo\t\t29\n2\tCy\tLima\t41\n"
 }
 
 test "a tab or a line break in a value shifts no column, and a formula is marked" {
-  expect csv.rows(table_of(["a\tb\nc", "Oslo", "34", "=1+1", "Lima", "29"]), '\t') == [
+  expect csv.rows(printed_table(["a\tb\nc", "Oslo", "34", "=1+1", "Lima", "29"]), '\t') == [
     ["record", "name", "city", "age"],
     ["0", "a\tb\nc", "Oslo", "34"],
     ["1", "'=1+1", "Lima", "29"],

@@ -7,10 +7,10 @@ import regroup { Doubt, Field, Row }
 data WrongReading { rows: Int, columns: Int, is_graded: Bool }
 
 // The table's cells are numbered in order, so a cell's number says where it belongs.
-fn is_in_column(cell: Int, column: Int, columns: Int) -> Bool { cell % columns == column }
+fn belongs_in(cell: Int, column: Int, columns: Int) -> Bool { cell % columns == column }
 
-fn doubt_in_column(cell: Int, column: Int, columns: Int) -> Doubt? {
-  if is_in_column(cell, column, columns) { 0 } else { 65_535 }
+fn worst_if_misplaced(cell: Int, column: Int, columns: Int) -> Doubt? {
+  if belongs_in(cell, column, columns) { 0 } else { 65_535 }
 }
 
 fn is_lost(cell: Int) -> Bool { cell % 1009 == 0 }
@@ -19,9 +19,9 @@ fn read_table(rows: Int, columns: Int, is_graded: Bool) {
   cells = List.filled_by(rows * columns, cell => cell)
   fields = List.filled_by(columns, column => {
     if is_graded {
-      Field.graded(column, doubt_in_column(_, column, columns))
+      Field.graded(column, worst_if_misplaced(_, column, columns))
     } else {
-      Field.new(column, is_in_column(_, column, columns))
+      Field.new(column, belongs_in(_, column, columns))
     }
   })
 
@@ -51,7 +51,7 @@ fn assess_table(rows: Int, columns: Int) {
     .filled_by(rows * columns, cell => cell)
     .filter(cell => cell != columns and cell <= lone_cell)
   fields =
-    List.filled_by(columns, column => Field.graded(column, doubt_in_column(_, column, columns)))
+    List.filled_by(columns, column => Field.graded(column, worst_if_misplaced(_, column, columns)))
   assessment = regroup.assess(cells, fields, leeway: 0)
   better = assessment.better_fit else fail WrongAssessment { rows, columns }
 
@@ -94,7 +94,7 @@ fn list_rows(rows: Int, columns: Int) {
 // One record has all the values, in one repeatable field, so each needs a row.
 fn list_rows_of_one_record(rows: Int) {
   values = List.filled_by(rows, cell => cell)
-  fields = [Field.new(0, is_in_column(_, 0, 1)).repeatable()]
+  fields = [Field.new(0, belongs_in(_, 0, 1)).repeatable()]
   expected = values.map(value => Row<Int> { record: 0, entries: [value] })
   if regroup.read(values, fields).rows(fields) != expected { fail WrongRows { rows, columns: 1 } }
 }

@@ -4,7 +4,7 @@ import regroup { Doubt }
 import ./model { Column, Letter, Numbers, Puzzle }
 
 // The number of readings grows exponentially.
-type SmallPuzzle = Puzzle where it.columns.size <= 4 and it.letters.size <= 5
+type FourFieldPuzzle = Puzzle where it.columns.size <= 4 and it.letters.size <= 5
 
 fn expect_cheapest(puzzle: Puzzle) {
   reading = regroup.read(puzzle.letters, puzzle.fields(), puzzle.costs())
@@ -13,7 +13,7 @@ fn expect_cheapest(puzzle: Puzzle) {
   expect reading.penalty == puzzle.penalty_of(reading.places)
 }
 
-test "the reading is the first of the cheapest" (puzzle: SmallPuzzle) {
+test "the reading is the first of the cheapest" (puzzle: FourFieldPuzzle) {
   expect_cheapest(puzzle.with_numbers(each(Numbers.all)))
 }
 
@@ -46,7 +46,7 @@ fn random_column(edit rng: random.Rng) -> Column {
   }
 }
 
-test "so it is for a long list, and for many fields" (puzzle: SmallPuzzle, seed: u64) {
+test "so it is for a long list, and for many fields" (puzzle: FourFieldPuzzle, seed: u64) {
   var rng = random.new(seed)
   (column_count, letter_count) = each((3, 40), (6, 16), (12, 8))
   large = Puzzle {

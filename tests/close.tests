@@ -3,7 +3,7 @@ import regroup { Leeway, Place, UnsureValue }
 import ./model { Column, Letter, Numbers, Puzzle }
 
 // The number of readings grows exponentially.
-type SmallPuzzle = Puzzle where it.columns.size <= 3 and it.letters.size <= 5
+type ThreeFieldPuzzle = Puzzle where it.columns.size <= 3 and it.letters.size <= 5
 
 data Rated { places: List<Place>, total: Int }
 
@@ -27,7 +27,7 @@ fn unsure_value(puzzle: Puzzle, readings: [Rated], position: Size, place: Place)
 }
 
 // Each record's positions, with their fields.
-fn records_of(places: [Place]) -> List<List<(Int, Int)>> {
+fn positions_by_record(places: [Place]) -> List<List<(Int, Int)>> {
   var records = List<List<(Int, Int)>>()
   for position, place in places {
     if place is :starts(_) { records.push([]) }
@@ -52,8 +52,8 @@ fn expect_as_modeled(puzzle: Puzzle, leeways: [Leeway]) {
     }
 
     var unsure_records = List<Size>()
-    for index, record in records_of(plain.places) {
-      if close.any(reading => not records_of(reading.places).has(record)) {
+    for index, record in positions_by_record(plain.places) {
+      if close.any(reading => not positions_by_record(reading.places).has(record)) {
         unsure_records.push(index)
       }
     }
@@ -66,7 +66,7 @@ fn expect_as_modeled(puzzle: Puzzle, leeways: [Leeway]) {
   }
 }
 
-test "an assessment agrees with the model" (puzzle: SmallPuzzle, leeway: Leeway) {
+test "an assessment agrees with the model" (puzzle: ThreeFieldPuzzle, leeway: Leeway) {
   expect_as_modeled(puzzle.with_numbers(each(Numbers.all)), [0, 1, 2, 3, leeway, 65_535])
 }
 

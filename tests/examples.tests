@@ -6,12 +6,12 @@ fn people() -> List<Field<Str, Str>> {
   [Field.new("name", is_word), Field.new("city", is_word), Field.new("age", is_number)]
 }
 
-fn contacts() -> List<Field<Str, Str>> {
+fn name_and_phones() -> List<Field<Str, Str>> {
   [Field.new("name", is_word), Field.new("phone", is_phone).optional().repeatable()]
 }
 
 // The records of some words, as in "name=Ann age=30; name=Bo".
-fn records(words: Str, fields: [Field<Str, Str>], costs: Costs = Costs {}) -> Text {
+fn labeled_records(words: Str, fields: [Field<Str, Str>], costs: Costs = Costs {}) -> Text {
   reading = regroup.read(words.words().list(), fields, costs)
   reading.records
     .map(record => record.cells.map(cell => "{cell.field}={cell.value}").join(" "))
@@ -19,17 +19,18 @@ fn records(words: Str, fields: [Field<Str, Str>], costs: Costs = Costs {}) -> Te
 }
 
 test "a clean list is cut into records" {
-  expect records("Ann Oslo 30 Bo Rome 41", people())
+  expect labeled_records("Ann Oslo 30 Bo Rome 41", people())
     == "name=Ann city=Oslo age=30; name=Bo city=Rome age=41"
 }
 
 test "a missing cell doesn't throw off the records after it" {
-  expect records("Ann Oslo Bo Rome 41", people()) == "name=Ann city=Oslo; name=Bo city=Rome age=41"
+  expect labeled_records("Ann Oslo Bo Rome 41", people())
+    == "name=Ann city=Oslo; name=Bo city=Rome age=41"
 }
 
 test "a list may be cut off at either end" {
   fields = [Field.new("name", is_word), Field.new("age", is_number)]
-  expect records("30 Bo 41 Cy", fields) == "age=30; name=Bo age=41; name=Cy"
+  expect labeled_records("30 Bo 41 Cy", fields) == "age=30; name=Bo age=41; name=Cy"
 }
 
 test "a record that's cut off is skipped if that's cheaper than what it lacks" {
@@ -78,42 +79,44 @@ test "a stray value is skipped, and each value keeps its position" {
 }
 
 test "a duplicate is skipped, though the next field would accept it" {
-  expect records("Ann Ann Oslo 30", people()) == "name=Ann city=Oslo age=30"
+  expect labeled_records("Ann Ann Oslo 30", people()) == "name=Ann city=Oslo age=30"
 }
 
 test "equal neighbors are kept if that needs no damage" {
-  expect records("Paris Paris 30", people()) == "name=Paris city=Paris age=30"
+  expect labeled_records("Paris Paris 30", people()) == "name=Paris city=Paris age=30"
 }
 
 test "optional and repeatable fields cost nothing" {
   words = "Ann +1 +1 +2 Bo Cy +3"
-  expect records(words, contacts())
+  expect labeled_records(words, name_and_phones())
     == "name=Ann phone=+1 phone=+1 phone=+2; name=Bo; name=Cy phone=+3"
-  expect regroup.read(words.words().list(), contacts()).penalty == Penalty {}
+  expect regroup.read(words.words().list(), name_and_phones()).penalty == Penalty {}
 }
 
 test "doubt decides where the damage is" {
-  expect records("Ann Oslo Bo Cy Lima", homes()) == "name=Ann city=Oslo; name=Bo; name=Cy city=Lima"
-  expect records("Ann Oslo Rome Cy Lima", homes())
+  expect labeled_records("Ann Oslo Bo Cy Lima", homes())
+    == "name=Ann city=Oslo; name=Bo; name=Cy city=Lima"
+  expect labeled_records("Ann Oslo Rome Cy Lima", homes())
     == "name=Ann city=Oslo; city=Rome; name=Cy city=Lima"
 }
 
 test "a clean reading wins, however badly its values fit" {
   cheap = Costs { missing: 1, stray: 1, duplicate: 1 }
-  expect records("Oslo Ann Rome Bo", homes(), cheap) == "name=Oslo city=Ann; name=Rome city=Bo"
+  expect labeled_records("Oslo Ann Rome Bo", homes(), cheap)
+    == "name=Oslo city=Ann; name=Rome city=Bo"
 }
 
 // Ann has lost her city, and Paris lives in Paris.
 test "a better fit beats cheaper damage" {
   costs = each(Costs {}, Costs { missing: 1, stray: 1, duplicate: 1 })
-  expect records("Ann Bo Rome Cy Lima Paris Paris", homes(), costs)
+  expect labeled_records("Ann Bo Rome Cy Lima Paris Paris", homes(), costs)
     == "name=Ann; name=Bo city=Rome; name=Cy city=Lima; name=Paris city=Paris"
 }
 
 test "if the tests can't tell where a cell was lost, the last record is blamed" {
   fields = [Field.new("name", is_word), Field.new("city", is_word)]
   words = "Ann Bo Rome Cy Lima"
-  expect records(words, fields) == "name=Ann city=Bo; name=Rome city=Cy; name=Lima"
+  expect labeled_records(words, fields) == "name=Ann city=Bo; name=Rome city=Cy; name=Lima"
   expect regroup.read(words.words().list(), fields).damage
     == [Damage { position: 5, kind: :missing(Gap { record: 2, field: "city" }) }]
 }
@@ -121,8 +124,8 @@ test "if the tests can't tell where a cell was lost, the last record is blamed" 
 // Ann's age and Bo's name are lost.
 test "two neighbors that each lost a cell can pass for one record" {
   fields = [Field.new("name", is_word), Field.new("age", is_number)]
-  expect records("Ann 41", fields) == "name=Ann age=41"
-  expect records("Ann Oslo Rome 41", people()) == "name=Ann city=Oslo age=41"
+  expect labeled_records("Ann 41", fields) == "name=Ann age=41"
+  expect labeled_records("Ann Oslo Rome 41", people()) == "name=Ann city=Oslo age=41"
 }
 
 test "if a duplicate costs more than a stray, the first copy is skipped as a stray" {
@@ -132,13 +135,13 @@ test "if a duplicate costs more than a stray, the first copy is skipped as a str
 
 test "a later value can decide how an earlier one is read" {
   fields = [Field.new("title", is_word).optional(), Field.new("name", is_word), people()[2]]
-  expect records("Dr Ann 30", fields) == "title=Dr name=Ann age=30"
-  expect records("Dr 30", fields) == "name=Dr age=30"
+  expect labeled_records("Dr Ann 30", fields) == "title=Dr name=Ann age=30"
+  expect labeled_records("Dr 30", fields) == "name=Dr age=30"
 }
 
 test "costs decide between a short record and a skipped value" {
-  expect records("Ann Bo Rome", homes()) == "name=Ann; name=Bo city=Rome"
-  expect records("Ann Bo Oslo", homes(), Costs { missing: 4 }) == "name=Ann city=Oslo"
+  expect labeled_records("Ann Bo Rome", homes()) == "name=Ann; name=Bo city=Rome"
+  expect labeled_records("Ann Bo Oslo", homes(), Costs { missing: 4 }) == "name=Ann city=Oslo"
 }
 
 test "the highest costs add up exactly, and a difference of one decides" {
@@ -163,7 +166,7 @@ test "the highest doubts add up exactly, and never outweigh the least damage" {
 
 test "in a tie, a value stays in its record and takes the earliest field" {
   fields = [Field.new("a", is_anything).optional(), Field.new("b", is_anything).optional()]
-  expect records("1 2 3", fields) == "a=1 b=2; a=3"
+  expect labeled_records("1 2 3", fields) == "a=1 b=2; a=3"
 }
 
 test "so it does in a record of a thousand fields" {
@@ -184,7 +187,7 @@ test "with no fields, every value is skipped" {
 }
 
 test "a record's values are found by their field's name" {
-  reading = regroup.read("Ann +1 +2 Bo".words().list(), contacts())
+  reading = regroup.read("Ann +1 +2 Bo".words().list(), name_and_phones())
   [ann, bo] = reading.records else panic("there are two names")
   expect ann.get("name") == "Ann" and ann.get("phone") == "+1" and bo.get("phone") is none
   expect ann.get_all("phone") == ["+1", "+2"] and bo.get_all("phone").is_empty()

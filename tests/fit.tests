@@ -33,14 +33,14 @@ test "a better fit is worth more damage, on any scale of doubts" {
   expect reading.penalty == Penalty { damage: 2, doubt: 2 * Int(doubt) }
 }
 
-fn doubt_of_name(word: Str, doubt_of_bern: Doubt?) -> Doubt? {
+fn doubt_of_name_or_bern(word: Str, doubt_of_bern: Doubt?) -> Doubt? {
   if word == "Bern" { doubt_of_bern } else { doubt_of_word(word, "Ann Bo Cy", 10) }
 }
 
 // Bern is a city in both of the readings that compete, so its doubt as a name only sets the weight.
 fn read_with_bern(doubt_as_name: Doubt?) -> Reading<Str, Str> {
   regroup.read("Ann Bo Rome Cy Lima Paris Paris Ann Bern".words().list(), [
-    Field.graded("name", doubt_of_name(_, doubt_as_name)),
+    Field.graded("name", doubt_of_name_or_bern(_, doubt_as_name)),
     graded_word("city", "Oslo Rome Lima Bern"),
   ])
 }

@@ -78,7 +78,7 @@ test "tests that only say yes or no can hide the loss from assess too" {
 
 fn has_mark(text: Str, mark: Str) -> Bool { text.contains(mark) }
 
-fn contacts() -> List<Field<Str, Str>> {
+fn five_required_fields() -> List<Field<Str, Str>> {
   [
     Field.new("name", is_word),
     Field.new("age", is_number),
@@ -91,20 +91,22 @@ fn contacts() -> List<Field<Str, Str>> {
 const bo_has_only_a_name = "Ann 34 +1 a@x 1/1 Bo Cy 41 +3 c@x 3/3"
 
 test "a nearly empty record takes the next one's values" {
-  reading = regroup.read(bo_has_only_a_name.words().list(), contacts())
+  reading = regroup.read(bo_has_only_a_name.words().list(), five_required_fields())
   expect records_of(reading) == ["Ann 34 +1 a@x 1/1", "Bo 41 +3 c@x 3/3"]
   expect reading.damage == [stray(6)]
 }
 
 test "it doesn't if the fields that it lacks are optional" {
-  fields = contacts().map(field => if field.name == "name" { field } else { field.optional() })
+  fields =
+    five_required_fields().map(field => if field.name == "name" { field } else { field.optional() })
   reading = regroup.read(bo_has_only_a_name.words().list(), fields)
   expect records_of(reading) == ["Ann 34 +1 a@x 1/1", "Bo", "Cy 41 +3 c@x 3/3"]
   expect reading.damage.is_empty()
 }
 
 test "nor if a stray costs more than the cells that it lacks" {
-  reading = regroup.read(bo_has_only_a_name.words().list(), contacts(), Costs { stray: 9 })
+  reading =
+    regroup.read(bo_has_only_a_name.words().list(), five_required_fields(), Costs { stray: 9 })
   expect records_of(reading) == ["Ann 34 +1 a@x 1/1", "Bo", "Cy 41 +3 c@x 3/3"]
   expect reading.damage
     == ["age", "phone", "mail", "date"].map(field => missing(field, record: 1, position: 6))

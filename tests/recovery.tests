@@ -3,10 +3,10 @@
 import regroup { Damage, Doubt, Field, Gap, Reading }
 
 type Width = Int where 2 <= it <= 8
-type Column = Int where 0 <= it < 8
+type ColumnIndex = Int where 0 <= it < 8
 
 // What happens to one cell of a row. A stray value goes just before it.
-type Mishap = lost(Column) | doubled(Column) | stray(Column)
+type Mishap = lost(ColumnIndex) | doubled(ColumnIndex) | stray(ColumnIndex)
 
 // The table's cells are numbered in order, so a cell's number says where it belongs.
 fn is_in_column(cell: Int, column: Int, width: Width) -> Bool {
@@ -55,7 +55,7 @@ fn damaged_table(width: Width, mishaps: [Mishap], whole_rows: Size) -> Table {
   Table { values, rows, damage }
 }
 
-fn rows_of(reading: Reading<Int, Int>) -> List<List<Int>> {
+fn values_by_record(reading: Reading<Int, Int>) -> List<List<Int>> {
   reading.records.map(record => record.cells.map(cell => cell.value))
 }
 
@@ -67,7 +67,7 @@ test "if the tests tell the columns apart, each fault is found where it happened
   table = damaged_table(width, mishaps, whole_rows: 1)
   fields = List.filled_by(width, column => Field.new(column, is_in_column(_, column, width)))
   reading = regroup.read(table.values, fields)
-  expect rows_of(reading) == table.rows
+  expect values_by_record(reading) == table.rows
   expect reading.damage == table.damage
 }
 
@@ -84,10 +84,10 @@ test "so it is if they only doubt each other's values, unless the faults cancel 
     List.filled_by(width, column => Field.graded(column, doubt_in_column(_, column, width, doubt)))
   reading = regroup.read(table.values, fields)
   if table.values.size % width == 0 and not table.values.has(junk) {
-    expect rows_of(reading) == table.values.chunks(width).map(row => copy row)
+    expect values_by_record(reading) == table.values.chunks(width).map(row => copy row)
     expect reading.damage.is_empty()
   } else {
-    expect rows_of(reading) == table.rows
+    expect values_by_record(reading) == table.rows
     expect reading.damage == table.damage
   }
 }
@@ -108,8 +108,9 @@ test "where they cancel out, each wrong record is unsure, and the better fit is 
     List.filled_by(width, column => Field.graded(column, doubt_in_column(_, column, width, doubt)))
   assessment = regroup.assess(table.values, fields, leeway: 0)
   expect assessment.reading.damage.is_empty()
-  expect assessment.better_fit.map(rows_of) == if losses.is_empty() { none } else { table.rows }
-  for index, row in rows_of(assessment.reading) {
+  expect assessment.better_fit.map(values_by_record)
+    == if losses.is_empty() { none } else { table.rows }
+  for index, row in values_by_record(assessment.reading) {
     expect table.rows.has(row) or assessment.unsure_records.has(index)
   }
 }

@@ -76,16 +76,16 @@ test "fields that share a name have a column each" {
   expect table_of("34 Bo 29 Cy", [word("cell"), number("cell")]) == "0: _, 34; 1: Bo, 29; 2: Cy, _"
 }
 
-fn contacts() -> List<Field<Str, Str>> {
+fn name_phones_and_age() -> List<Field<Str, Str>> {
   [word("name"), Field.new("phone", is_phone).optional().repeatable(), number("age")]
 }
 
 test "a repeatable field with one value or none needs no more rows" {
-  expect table_of("Ann +1 34 Bo 29", contacts()) == "0: Ann, +1, 34; 1: Bo, _, 29"
+  expect table_of("Ann +1 34 Bo 29", name_phones_and_age()) == "0: Ann, +1, 34; 1: Bo, _, 29"
 }
 
 test "each further value of a repeatable field continues its record on a new row" {
-  expect table_of("Ann +1 +2 +2 34 Bo +3 29", contacts())
+  expect table_of("Ann +1 +2 +2 34 Bo +3 29", name_phones_and_age())
     == "0: Ann, +1, _; 0: _, +2, _; 0: _, +2, 34; 1: Bo, +3, 29"
   expect table_of("Ann Lee 3 -- 4", [word("name").repeatable(), number("score").repeatable()])
     == "0: Ann, _; 0: Lee, 3; 0: _, 4"
@@ -163,7 +163,7 @@ table Label | number: F64 {
 }
 
 type Labels = List<Label> where it.size <= 3
-type Column = Int where 0 <= it < 3
+type FieldIndex = Int where 0 <= it < 3
 
 fn is_column(text: Str, column: Int) -> Bool { text.to_int() == column }
 
@@ -175,7 +175,7 @@ fn labeled(labels: [Label]) -> List<Field<F64, Str>> {
 test "other fields are refused just if a value's column is gone or has another name" (
   read_with: Labels,
   asked_for: Labels,
-  columns: List<Column>,
+  columns: List<FieldIndex>,
 ) {
   texts: List<Text> = columns.map(column => "{column}")
   reading = regroup.read(texts.map(text => text[..]), labeled(read_with))

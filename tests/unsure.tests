@@ -2,7 +2,7 @@
 import regroup { Assessment, Costs, Doubt, Field, Leeway, Penalty, Place, UnsureValue }
 import ./helpers { graded_word, homes, missing, number, records_of, thousand_rows, word }
 
-fn assess(words: Str, fields: [Field<Str, Str>], leeway: Leeway) -> Assessment<Str, Str> {
+fn assess_words(words: Str, fields: [Field<Str, Str>], leeway: Leeway) -> Assessment<Str, Str> {
   values = words.words().list()
   assessment = regroup.assess(values, fields, leeway: leeway)
   expect assessment.reading == regroup.read(values, fields)
@@ -19,7 +19,7 @@ fn unsure(position: Size, second_choice: Place, lead: Int) -> UnsureValue {
 
 test "a word that fits two fields is unsure" {
   fields = [word("name"), word("city"), number("age")]
-  assessment = assess("Ann Oslo 34 Bo 29 Cy Lima 41", fields, leeway: each(0, 1))
+  assessment = assess_words("Ann Oslo 34 Bo 29 Cy Lima 41", fields, leeway: each(0, 1))
   expect assessment.unsure_values == [unsure(3, :starts(1), lead: 0)]
   expect assessment.unsure_records == [1]
   expect assessment.better_fit is none
@@ -27,7 +27,7 @@ test "a word that fits two fields is unsure" {
 
 test "any of the counts could be the lost one" {
   fields = [word("team"), number("won"), number("drawn"), number("lost")]
-  assessment = assess("Reds 3 1 4 Blues 2 5 Greens 0 6 1", fields, leeway: each(0, 1))
+  assessment = assess_words("Reds 3 1 4 Blues 2 5 Greens 0 6 1", fields, leeway: each(0, 1))
   expect assessment.unsure_values == [unsure(5, :joins(2), lead: 0), unsure(6, :joins(3), lead: 0)]
   expect assessment.unsure_records == [1]
   expect assessment.better_fit is none
@@ -36,18 +36,18 @@ test "any of the counts could be the lost one" {
 test "more leeway makes more unsure, but never a value that every field rejects" {
   pasted = "Ann Ann 34 -- Bo 29"
   fields = [word("name"), number("age")]
-  strict = assess(pasted, fields, leeway: 0)
+  strict = assess_words(pasted, fields, leeway: 0)
   expect strict.unsure_values.is_empty() and strict.unsure_records.is_empty()
 
   usual = regroup.assess(pasted.words().list(), fields)
   expect usual.unsure_values == [unsure(1, :starts(0), lead: 1)]
   expect usual.unsure_records == [0]
 
-  wider = assess(pasted, fields, leeway: 2)
+  wider = assess_words(pasted, fields, leeway: 2)
   expect wider.unsure_values == [unsure(0, :skipped, lead: 2), unsure(1, :starts(0), lead: 1)]
   expect wider.unsure_records == [0]
 
-  widest = assess(pasted, fields, leeway: 65_535)
+  widest = assess_words(pasted, fields, leeway: 65_535)
   expect widest.unsure_values
     == wider.unsure_values + [
       unsure(2, :starts(1), lead: 4),
@@ -59,7 +59,7 @@ test "more leeway makes more unsure, but never a value that every field rejects"
 }
 
 test "a skipped value can be unsure beside a sure record" {
-  assessment = assess("Ann 34 34", [word("name"), number("age")], leeway: 1)
+  assessment = assess_words("Ann 34 34", [word("name"), number("age")], leeway: 1)
   expect assessment.unsure_values == [unsure(2, :starts(1), lead: 1)]
   expect assessment.reading.records.size == 1 and assessment.unsure_records.is_empty()
   expect assessment.better_fit is none
@@ -67,11 +67,11 @@ test "a skipped value can be unsure beside a sure record" {
 
 test "a record is unsure if another value might join it" {
   fields = [word("name"), graded_word("nickname", own_words: "").optional()]
-  strict = assess("Ann Bo", fields, leeway: 0)
+  strict = assess_words("Ann Bo", fields, leeway: 0)
   expect records_of(strict.reading) == ["Ann", "Bo"]
   expect strict.unsure_values.is_empty() and strict.unsure_records.is_empty()
 
-  usual = assess("Ann Bo", fields, leeway: 1)
+  usual = assess_words("Ann Bo", fields, leeway: 1)
   expect usual.unsure_values == [unsure(1, :joins(1), lead: 10)]
   expect usual.unsure_records == [0, 1]
   expect usual.better_fit is none
@@ -79,21 +79,21 @@ test "a record is unsure if another value might join it" {
 
 test "so it is if that value lies beyond a skipped one" {
   fields = [word("name"), graded_word("nickname", own_words: "").optional()]
-  assessment = assess("Ann -- -- Bo", fields, leeway: 1)
+  assessment = assess_words("Ann -- -- Bo", fields, leeway: 1)
   expect assessment.unsure_values == [unsure(3, :joins(1), lead: 10)]
   expect assessment.unsure_records == [0, 1]
 }
 
 test "fields that share a name count as different" {
-  assessment = assess("Ann", [word("name"), word("name")], leeway: 0)
+  assessment = assess_words("Ann", [word("name"), word("name")], leeway: 0)
   expect assessment.unsure_values == [unsure(0, :starts(1), lead: 0)]
   expect assessment.unsure_records == [0]
 }
 
 test "nothing is unsure if there are no values or no fields" {
   for assessment in [
-    assess("", homes(), leeway: 65_535),
-    assess("Ann Ann 34", [], leeway: 65_535),
+    assess_words("", homes(), leeway: 65_535),
+    assess_words("Ann Ann 34", [], leeway: 65_535),
   ] {
     expect assessment.unsure_values.is_empty() and assessment.unsure_records.is_empty()
     expect assessment.better_fit is none
@@ -104,7 +104,7 @@ const two_lost_cells = "Ann Oslo Bo Cy Lima Ann Oslo Bo Rome Lima Bo Rome"
 
 test "two lost cells that cancel out give a better fit, on any scale of doubts" {
   scale = each(1, 6000)
-  assessment = assess(two_lost_cells, homes(Doubt(10 * scale)), leeway: each(0, 1))
+  assessment = assess_words(two_lost_cells, homes(Doubt(10 * scale)), leeway: each(0, 1))
   expect assessment.reading.records.size == 6
   expect assessment.reading.penalty == Penalty { doubt: 60 * scale }
 
@@ -120,7 +120,7 @@ test "two lost cells that cancel out give a better fit, on any scale of doubts" 
 test "the values between them are unsure, and their leads are negative" {
   scale = each(1, 6000)
   fields = homes(Doubt(10 * scale))
-  strict = assess(two_lost_cells, fields, leeway: 0)
+  strict = assess_words(two_lost_cells, fields, leeway: 0)
   expect strict.unsure_values == [
     unsure(3, :starts(0), lead: -10 * scale),
     unsure(4, :joins(1), lead: -20 * scale),
@@ -131,19 +131,19 @@ test "the values between them are unsure, and their leads are negative" {
     unsure(9, :starts(1), lead: -10 * scale),
   ]
 
-  usual = assess(two_lost_cells, fields, leeway: 1)
+  usual = assess_words(two_lost_cells, fields, leeway: 1)
   expect usual.unsure_values == [unsure(2, :starts(1), lead: 10 * scale)] + strict.unsure_values
   expect strict.unsure_records == [1, 2, 3, 4] and usual.unsure_records == [1, 2, 3, 4]
 }
 
 test "sure doesn't mean right, since two neighbors' lost cells can leave no trace" {
-  assessment = assess("Ann Rome Cy Lima", homes(), leeway: 1)
+  assessment = assess_words("Ann Rome Cy Lima", homes(), leeway: 1)
   expect records_of(assessment.reading) == ["Ann Rome", "Cy Lima"]
   expect assessment.unsure_records.is_empty() and assessment.better_fit is none
 }
 
 test "a damaged reading that only ties with the clean one is no better fit" {
-  assessment = assess("Oslo Ann Rome Bo", homes(), leeway: 0)
+  assessment = assess_words("Oslo Ann Rome Bo", homes(), leeway: 0)
   expect records_of(assessment.reading) == ["Oslo Ann", "Rome Bo"]
   expect assessment.reading.penalty == Penalty { doubt: 40 }
   expect assessment.unsure_values == [
@@ -162,7 +162,7 @@ test "two lost cells are found though they are a thousand rows apart" {
   rows[3] = "Ann"
   rows[990] = "Oslo"
   pasted = rows.join(" ")
-  assessment = assess(pasted, homes(), leeway: 1)
+  assessment = assess_words(pasted, homes(), leeway: 1)
   expect assessment.reading.records.size == 999
   expect assessment.reading.penalty == Penalty { doubt: 19_720 }
   expect assessment.unsure_values.map(value => Int(value.position)) == numbers(6, 1979)
