@@ -50,6 +50,17 @@ test "each report has its line, and stays out of the table" {
   }
 }
 
+test "no lines give just the headings" {
+  expect printed_for([]) == Printed { table: "record\tname\tcity\tage\n", reports: [] }
+}
+
+test "a doubled line is skipped and reported, and a value may have a space in it" {
+  expect printed_for(["Ann", "Oslo", "34", "34", "Bo", "New York", "29"]) == Printed {
+    table: "record\tname\tcity\tage\n0\tAnn\tOslo\t34\n1\tBo\tNew York\t29\n",
+    reports: ["skipped 34 at line 4"],
+  }
+}
+
 // With so few, duplicates are common.
 table Line  | text: Str {
   ann       | "Ann"

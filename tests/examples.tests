@@ -1,6 +1,6 @@
 // Lists that a user might paste, and how each should be read.
 import regroup { Cell, Costs, Damage, Doubt, Field, Gap, Penalty, Reading, Skipped }
-import ./helpers { homes, is_anything, is_number, is_phone, is_word }
+import ./helpers { homes, is_anything, is_number, is_phone, is_word, missing, number, stray, word }
 
 fn people() -> List<Field<Str, Str>> {
   [Field.new("name", is_word), Field.new("city", is_word), Field.new("age", is_number)]
@@ -91,6 +91,14 @@ test "optional and repeatable fields cost nothing" {
   expect labeled_records(words, name_and_phones())
     == "name=Ann phone=+1 phone=+1 phone=+2; name=Bo; name=Cy phone=+3"
   expect regroup.read(words.words().list(), name_and_phones()).penalty == Penalty {}
+}
+
+test "a field that's repeatable but required is reported if it has no value" {
+  words = "Ann 34 Bo +1 +2 29"
+  fields = [word("name"), Field.new("phone", is_phone).repeatable(), number("age")]
+  expect labeled_records(words, fields) == "name=Ann age=34; name=Bo phone=+1 phone=+2 age=29"
+  expect regroup.read(words.words().list(), fields).damage
+    == [missing("phone", record: 0, position: 1)]
 }
 
 test "doubt decides where the damage is" {
@@ -210,14 +218,24 @@ test "a gap is reported even if another field of that name has a value" {
 
 type Measure = year | rainfall
 
-fn is_year(number: Int) -> Bool { 1900 <= number <= 2100 }
+fn is_year(value: Int) -> Bool { 1900 <= value <= 2100 }
 
-fn is_rainfall(number: Int) -> Bool { 0 <= number < 1900 }
+fn is_rainfall(value: Int) -> Bool { 0 <= value < 1900 }
 
 test "names and values can be of the caller's own types" {
   fields = [Field.new(Measure.year, is_year), Field.new(Measure.rainfall, is_rainfall)]
   reading = regroup.read([2020, 640, 2021, 2022, -1, 710], fields)
   expect reading.records.map(record => record.get(:rainfall)) == [640, none, 710]
+}
+
+fn is_float_year(value: F64) -> Bool { 1900.0 <= value <= 2100.0 }
+
+test "`==` says what's a duplicate, so -0.0 after 0.0 is one, and a second NaN isn't" {
+  nan = 0.0 / 0.0
+  reading = regroup.read([2020.0, nan, nan, 0.0, -0.0, 2021.0], [Field.new("year", is_float_year)])
+  expect reading.records.map(record => record.get("year")) == [2020.0, 2021.0]
+  expect reading.damage == [stray(1), stray(2), stray(3), Damage { position: 4, kind: :duplicate }]
+  expect reading.penalty == Penalty { damage: 10 }
 }
 
 test "values can be owned text" {

@@ -1,7 +1,8 @@
 // Lists that README.md warns of, since they can't say which table they came from, and its remedies.
-import regroup { Costs, Field }
+import regroup { Costs, Doubt, Field }
 import ./helpers {
-  homes, homes_with_optional_state, is_number, is_word, missing, records_of, stray, thousand_rows,
+  homes, homes_with_optional_state, is_anything, is_number, is_word, missing, number, records_of,
+  stray, thousand_rows, word,
 }
 
 fn is_word_or_blank(text: Str) -> Bool { is_word(text) or text.is_blank() }
@@ -110,4 +111,50 @@ test "nor if a stray costs more than the cells that it lacks" {
   expect records_of(reading) == ["Ann 34 +1 a@x 1/1", "Bo", "Cy 41 +3 c@x 3/3"]
   expect reading.damage
     == ["age", "phone", "mail", "date"].map(field => missing(field, record: 1, position: 6))
+}
+
+test "records that have only a name are all skipped, unless a stray costs more" {
+  names = "Ann Bo Cy".words().list()
+  fields = five_required_fields()
+  skipped = regroup.read(names, fields)
+  expect skipped.records.is_empty() and skipped.rows(fields).is_empty()
+  expect skipped.damage == [stray(0), stray(1), stray(2)]
+
+  kept = regroup.read(names, fields, Costs { stray: 9 })
+  expect records_of(kept) == ["Ann", "Bo", "Cy"]
+  expect kept.damage == [0, 1, 2].flat_map(record => {
+    ["age", "phone", "mail", "date"].map(field => missing(field, record, position: record + 1))
+  })
+}
+
+test "a last field that's repeatable and takes any value swallows the list" {
+  fields = [word("name"), number("age"), Field.new("note", is_anything).optional().repeatable()]
+  assessment = regroup.assess("Ann 34 Bo 29 Cy 41".words().list(), fields)
+  expect records_of(assessment.reading) == ["Ann 34 Bo 29 Cy 41"]
+  expect assessment.reading.records[0].get_all("note") == ["Bo", "29", "Cy", "41"]
+  expect assessment.reading.damage.is_empty() and assessment.unsure_records == [0]
+}
+
+fn slight_doubt(_text: Str) -> Doubt? { 1 }
+
+test "it doesn't if it has a doubt about every value" {
+  fields = [word("name"), number("age"), Field.graded("note", slight_doubt).optional().repeatable()]
+  assessment = regroup.assess("Ann 34 Bo 29 Cy 41".words().list(), fields)
+  expect records_of(assessment.reading) == ["Ann 34", "Bo 29", "Cy 41"]
+  expect assessment.reading.records.all(record => record.get("note") is none)
+  expect assessment.reading.damage.is_empty() and assessment.unsure_records.is_empty()
+}
+
+fn is_word_but_no_heading(text: Str) -> Bool { is_word(text) and text != "Name" and text != "City" }
+
+test "repeated headings come back as records, unless the tests reject them" {
+  lines = "Name City Ann Oslo Name City Bo Rome".words().list()
+  assessment = regroup.assess(lines, [word("name"), word("city")])
+  expect records_of(assessment.reading) == ["Name City", "Ann Oslo", "Name City", "Bo Rome"]
+  expect assessment.reading.damage.is_empty() and assessment.unsure_records.is_empty()
+
+  fields = [Field.new("name", is_word_but_no_heading), Field.new("city", is_word_but_no_heading)]
+  reading = regroup.read(lines, fields)
+  expect records_of(reading) == ["Ann Oslo", "Bo Rome"]
+  expect reading.damage == [stray(0), stray(1), stray(4), stray(5)]
 }

@@ -156,6 +156,21 @@ test "a name that isn't equal to itself doesn't pass for one that is" {
   expect refusal(regroup.read(values, named(2.0, 1.0)), named(nan, 1.0)) == other_name
 }
 
+test "swapping fields isn't noticed if they share a name, or neither name equals itself" {
+  values = ["Ann", "34"]
+  expect shown(regroup.read(values, named("x", "x")).rows(named("x", "x").reversed()))
+    == "0: Ann, 34"
+  fields = named((nan, 1), (nan, 2))
+  expect shown(regroup.read(values, fields).rows(fields.reversed())) == "0: Ann, 34"
+}
+
+test "a reading whose places no longer match its records is refused" {
+  fields = [word("name"), number("age")]
+  var reading = regroup.read(["Ann", "34"], fields)
+  reading.places[1] = :skipped
+  expect refusal(reading, fields) == "the reading's records don't match its places"
+}
+
 table Label | number: F64 {
   first     | 1.0
   second    | 2.0
