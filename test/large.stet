@@ -75,16 +75,20 @@ data WrongRows { rows: Int, columns: Int }
 
 fn is_own_index(number: Int, column: Int) -> Bool { number == column }
 
-// The fields' indexes go round, and the value at position 31 is taken out.
+// Any cell would do that's inside a row at both widths, so that a table which closed the gap would
+// put the cells after it in the wrong columns.
+const lost_cell = 31
+
+// The fields' indexes go round, and one value is taken out.
 fn list_rows(rows: Int, columns: Int) {
   var values = List.filled_by(rows * columns, cell => cell % columns)
-  _ = values.remove(31)
+  _ = values.remove(lost_cell)
   fields = List.filled_by(columns, column => Field.new(column, is_own_index(_, column)))
 
   expected = List.filled_by(rows, record => Row<Int> {
     record,
     entries: List.filled_by(columns, column => {
-      if record * columns + column == 31 { none } else { column }
+      if record * columns + column == lost_cell { none } else { column }
     }),
   })
 

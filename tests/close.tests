@@ -1,4 +1,5 @@
-// Compares `assess` with a model that tries every reading. It's written from the ticket's words.
+// Compares `assess` with a model that tries every reading. It's written from README.md's
+// description of close readings, second choices and leads.
 import regroup { Leeway, Place, UnsureValue }
 import ./model { Column, Letter, Numbers, Puzzle }
 

@@ -114,13 +114,6 @@ test "a clean reading wins, however badly its values fit" {
     == "name=Oslo city=Ann; name=Rome city=Bo"
 }
 
-// Ann has lost her city, and Paris lives in Paris.
-test "a better fit beats cheaper damage" {
-  costs = each(Costs {}, Costs { missing: 1, stray: 1, duplicate: 1 })
-  expect labeled_records("Ann Bo Rome Cy Lima Paris Paris", homes(), costs)
-    == "name=Ann; name=Bo city=Rome; name=Cy city=Lima; name=Paris city=Paris"
-}
-
 test "if the tests can't tell where a cell was lost, the last record is blamed" {
   fields = [Field.new("name", is_word), Field.new("city", is_word)]
   words = "Ann Bo Rome Cy Lima"
@@ -166,7 +159,7 @@ test "the highest costs add up exactly, and a difference of one decides" {
 
 fn worst_doubt(_text: Str) -> Doubt? { 65_535 }
 
-test "the highest doubts add up exactly, and never outweigh the least damage" {
+test "the highest doubts of a long clean list add up exactly" {
   cheap = Costs { missing: 1, stray: 1, duplicate: 1 }
   reading = regroup.read(List<Str>.filled(70_000, "x"), [Field.graded("a", worst_doubt)], cheap)
   expect reading.skipped.is_empty() and reading.penalty == Penalty { doubt: 4_587_450_000 }

@@ -1,5 +1,5 @@
 // How fit counts against damage, with graded tests that accept each other's values.
-import regroup { Damage, Doubt, Field, Penalty, Reading }
+import regroup { Costs, Damage, Doubt, Field, Penalty, Reading }
 import ./helpers { doubt_of_word, graded_word, homes, missing, records_of, thousand_rows }
 
 test "a lost cell isn't blamed on two equal neighbors far below it" {
@@ -25,12 +25,16 @@ test "two lost cells in three columns don't pass for one stray" {
   expect reading.penalty == Penalty { damage: 4 }
 }
 
-test "a better fit is worth more damage, on any scale of doubts" {
+// Ann has lost her city, and Paris lives in Paris. Skipping one Paris would cost no more damage.
+test "a lost cell beats a duplicate if its total is lower, on any scale of doubts" {
   doubt: Doubt = each(10, 60_000)
-  reading = regroup.read("Ann Bo Rome Cy Lima Paris Paris".words().list(), homes(doubt))
+  costs = each(Costs {}, Costs { missing: 1, stray: 1, duplicate: 1 })
+  reading = regroup.read("Ann Bo Rome Cy Lima Paris Paris".words().list(), homes(doubt), costs)
   expect records_of(reading) == ["Ann", "Bo Rome", "Cy Lima", "Paris Paris"]
+  expect reading.records.flat_map(record => record.cells.map(cell => cell.field))
+    == ["name", "name", "city", "name", "city", "name", "city"]
   expect reading.damage == [missing("city", record: 0, position: 1)]
-  expect reading.penalty == Penalty { damage: 2, doubt: 2 * Int(doubt) }
+  expect reading.penalty == Penalty { damage: costs.missing, doubt: 2 * Int(doubt) }
 }
 
 fn doubt_of_name_or_bern(word: Str, doubt_of_bern: Doubt?) -> Doubt? {

@@ -98,13 +98,6 @@ test "making a table runs no test" {
   expect shown(reading.rows([Field.new("name", must_not_run)])) == "0: Ann"
 }
 
-test "too few fields are refused, so that no value is dropped" {
-  sim.allow_panics(1)
-  expect tasks.isolated(() => {
-    regroup.read(["Ann", "34"], [word("name"), number("age")]).rows([word("name")]).size
-  }) fails tasks.StopReport { .. }
-}
-
 const too_few = "the list was read with more fields than these"
 const other_name = "a value was read into a field with another name than its column has"
 
