@@ -327,8 +327,7 @@ read with. And in what it returns:
   already filled. With no repeatable field, each record has exactly one row.
 
 The claims are in regroup.stet, assessment.stet and rows.stet, on the calls in field.stet and
-reading.stet, and in proved.stet. Their terms are defined in rules.stet, faults.stet, close.stet and
-table.stet.
+reading.stet, and in proved.stet. Their terms are defined in terms/.
 
 ### Where the proofs stop
 - They say that the reading is the cheapest, and not that it's the table that you had.

@@ -1,4 +1,4 @@
-// The places where a reading assumes that the list was damaged.
+// Finds and reports the faults of a reading, which are where it assumes that the list was damaged.
 
 part of regroup
 

@@ -3,11 +3,30 @@
 
 pub module
 
-part clean, damage, doubts, faults, field, penalty, reading, rules, search
-part assessment, close, prices, totals, unsure
-part rows, table
+// What a caller passes in: the fields, and the costs of damage.
+part field, penalty
+
+// What `read` gives back, and the code that builds its records, its reports and its table.
+part reading, damage, rows
+
+// How `read` chooses. It runs the fields' tests, asks whether any reading is clean, and then
+// searches for the best one.
+part doubts, clean, search
+
+// `assess`, and how it finds what's unsure. It prices each place, works out the lowest total with
+// a value in each, and compares those.
+part assessment, prices, totals, unsure
+
+// The terms that the claims are written in. Each file is named for the one whose results it
+// describes, and none of them is compiled.
+part terms/reading, terms/damage, terms/rows, terms/assessment
+
+// Why the claims of `read` and `rows` hold. Only the prover needs these.
 part proofs/choices, proofs/clean, proofs/least, proofs/reports, proofs/scale, proofs/ties
-part proofs/records, proofs/routes, proofs/rows, proofs/totals, proofs/verdicts, proofs/witnesses
+part proofs/rows
+
+// The same for `assess`.
+part proofs/records, proofs/routes, proofs/totals, proofs/verdicts, proofs/witnesses
 
 // Returns the clean reading with the least doubt. If none is clean, it returns the reading with the
 // lowest total, which is its damage times the list's weight, plus its doubt. The weight is the

@@ -1,4 +1,4 @@
-// A reading as a table, with a column for each field.
+// Lays a reading out as a table, with a column for each field.
 
 part of regroup
 
