@@ -105,3 +105,9 @@ fn add_gaps<Name: Copy, Value>(
     }
   }
 }
+
+fn is_duplicate<Value: Equal>(values: [Value], position: Size) -> Bool {
+  proved require position < values.size
+
+  position > 0 and values[position] == values[position - 1]
+}

@@ -1,4 +1,4 @@
-// What a reading costs.
+// What a reading costs, and what each kind of damage adds to that. All the passes share these.
 
 part of regroup
 
@@ -54,4 +54,27 @@ fn Penalty.weighs_at_most(self, other: Penalty, weight: Weight) -> Bool {
   // If this doesn't fit either, no difference in doubt can make up for it.
   weighted = added_damage.checked_mul(weight) else return added_damage < 0
   if weighted != saved_doubt { weighted < saved_doubt } else { added_damage <= 0 }
+}
+
+// For each `passed`, the damage of ending the record there.
+fn closing_damage<Name, Value>(fields: [Field<Name, Value>], costs: Costs) -> List<Int> {
+  proved require fields.size <= max_size
+  claim are_endings(fields, costs, result)
+
+  var damage = List.filled(fields.size + 1, 0)
+  for passed in reverse 1..fields.size {
+    damage[passed] = damage[passed + 1] + absence_cost(fields[passed], costs)
+  }
+
+  damage
+}
+
+fn absence_cost<Name, Value>(field: Field<Name, Value>, costs: Costs) -> Int {
+  if field.is_optional { 0 } else { costs.missing }
+}
+
+fn skip_cost<Value: Equal>(values: [Value], costs: Costs, position: Size) -> Cost {
+  proved require position < values.size
+
+  if is_duplicate(values, position) { costs.duplicate } else { costs.stray }
 }

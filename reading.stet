@@ -19,6 +19,12 @@ pub data Cell<Name, Value> { position: Size, field: Name, value: Value }
 
 pub data Skipped<Value> { position: Size, value: Value }
 
+// Where a value goes. The numbers are indexes into the list of fields.
+pub type Place =
+  | starts(Size)  // It's the first value of a new record.
+  | joins(Size)   // It's in the same record as the last value that wasn't skipped.
+  | skipped
+
 // Returns a field's first value, or none if the field is empty. Even a required field can be.
 pub fn Record.get<Name: Equal, Value>(self, field: Name) -> read Value? {
   claim (result is none) == every cell in @cells { cell.field != field }

@@ -8,12 +8,6 @@
 
 part of regroup
 
-// Where a value goes. The numbers are indexes into the list of fields.
-pub type Place =
-  | starts(Size)  // It's the first value of a new record.
-  | joins(Size)   // It's in the same record as the last value that wasn't skipped.
-  | skipped
-
 type Assignment { places: List<Place>, penalty: Penalty }
 
 // A value can go in the field that was just filled, in a later one, in a new record, or nowhere. If
@@ -162,19 +156,6 @@ fn follow(choices: [List<Choice>]) -> List<Place> {
   places
 }
 
-// For each `passed`, the damage of ending the record there.
-fn closing_damage<Name, Value>(fields: [Field<Name, Value>], costs: Costs) -> List<Int> {
-  proved require fields.size <= max_size
-  claim are_endings(fields, costs, result)
-
-  var damage = List.filled(fields.size + 1, 0)
-  for passed in reverse 1..fields.size {
-    damage[passed] = damage[passed + 1] + absence_cost(fields[passed], costs)
-  }
-
-  damage
-}
-
 // `later` has the totals of the next value's stage.
 fn best_stage<Name, Value: Equal>(
   values: [Value],
@@ -317,20 +298,4 @@ fn is_no_worse(total: Penalty, other: Penalty?, weight: Weight) -> Bool {
   proved require is_nonnegative(total), is_nonnegative(other)
 
   if other is some(rival) { total.weighs_at_most(rival, weight) } else { true }
-}
-
-fn absence_cost<Name, Value>(field: Field<Name, Value>, costs: Costs) -> Int {
-  if field.is_optional { 0 } else { costs.missing }
-}
-
-fn skip_cost<Value: Equal>(values: [Value], costs: Costs, position: Size) -> Cost {
-  proved require position < values.size
-
-  if is_duplicate(values, position) { costs.duplicate } else { costs.stray }
-}
-
-fn is_duplicate<Value: Equal>(values: [Value], position: Size) -> Bool {
-  proved require position < values.size
-
-  position > 0 and values[position] == values[position - 1]
 }
