@@ -13,13 +13,13 @@ fn has_clean_reading<Name, Value: Equal>(
   proved require are_doubts_of(values, fields, doubts)
   claim result == (least(values, fields, costs, prohibitive_weight, 0, 0).damage == 0)
 
-  closing = closing_damage(fields, costs)
-  var is_clean = closing.map(damage => damage == 0)
+  endings = ending_costs(fields, costs)
+  var is_clean = endings.map(damage => damage == 0)
   for position in reverse 0..values.size {
     // For each `passed`, this says whether the values that are done can be read without damage.
     invariant are_clean(values, fields, costs, position, is_clean)
 
-    is_clean = clean_stage(values, fields, costs, position, doubts[position], closing, is_clean)
+    is_clean = clean_stage(values, fields, costs, position, doubts[position], endings, is_clean)
   }
 
   is_clean[0]
@@ -33,12 +33,12 @@ fn clean_stage<Name, Value: Equal>(
   costs: Costs,
   position: Size,
   doubts: [Doubt?],
-  closing: [Int],
+  endings: [Int],
   later: [Bool],
 ) -> List<Bool> {
   proved require position < values.size <= max_size
   proved require is_row_of(values[position], fields, doubts)
-  proved require are_endings(fields, costs, closing)
+  proved require are_endings(fields, costs, endings)
   proved require are_clean(values, fields, costs, position + 1, later)
   claim are_clean(values, fields, costs, position, result)
 
@@ -62,7 +62,7 @@ fn clean_stage<Name, Value: Equal>(
   List.filled_by(fields.size + 1, passed => {
     can_repeat =
       passed > 0 and fields[passed - 1].is_repeatable and can_fill(doubts, later, passed - 1)
-    can_repeat or onward[passed] or (closing[passed] == 0 and onward[0])
+    can_repeat or onward[passed] or (endings[passed] == 0 and onward[0])
   })
 }
 

@@ -16,8 +16,9 @@ pub data Costs {
   duplicate: Cost = 1,
 }
 
-// The total cost of a reading's damage, and the total doubt about the values that it places.
-// Neither is weighted. `<` compares damage first, which isn't how `read` ranks damaged readings.
+// What a reading's damage costs, and the sum of the doubts about the values that it places. Neither
+// is weighted. `read` ranks damaged readings by their total, which is one number: the damage times
+// the list's weight, plus the doubt. `<` doesn't, since it compares damage first.
 pub data Penalty { damage: Int = 0, doubt: Int = 0 }
 
 Penalty is Ordered
@@ -42,8 +43,8 @@ fn Penalty.plus(self, damage: Int = 0, doubt: Int = 0) -> Penalty {
   Penalty { damage: @damage + damage, doubt: @doubt + doubt }
 }
 
-// The lower total wins, and then the lower damage. A total is damage * weight + doubt, which may
-// not fit in an Int, so this looks at the differences.
+// The lower total wins, and then the lower damage. A total may not fit in an Int, so this looks at
+// the differences.
 fn Penalty.weighs_at_most(self, other: Penalty, weight: Weight) -> Bool {
   proved require is_nonnegative(self), is_nonnegative(other)
   claim result == @score().weighs_at_most(other.score(), weight)
@@ -56,17 +57,17 @@ fn Penalty.weighs_at_most(self, other: Penalty, weight: Weight) -> Bool {
   if weighted != saved_doubt { weighted < saved_doubt } else { added_damage <= 0 }
 }
 
-// For each `passed`, the damage of ending the record there.
-fn closing_damage<Name, Value>(fields: [Field<Name, Value>], costs: Costs) -> List<Int> {
+// For each number of fields that have been passed, the cost of ending the open record there.
+fn ending_costs<Name, Value>(fields: [Field<Name, Value>], costs: Costs) -> List<Int> {
   proved require fields.size <= max_size
   claim are_endings(fields, costs, result)
 
-  var damage = List.filled(fields.size + 1, 0)
+  var endings = List.filled(fields.size + 1, 0)
   for passed in reverse 1..fields.size {
-    damage[passed] = damage[passed + 1] + absence_cost(fields[passed], costs)
+    endings[passed] = endings[passed + 1] + absence_cost(fields[passed], costs)
   }
 
-  damage
+  endings
 }
 
 fn absence_cost<Name, Value>(field: Field<Name, Value>, costs: Costs) -> Int {

@@ -1,5 +1,5 @@
-// What each place adds to a reading's total. Damage is already multiplied by the list's weight
-// here, so a total is one number. It's an i128, since that of a long list may not fit in an Int.
+// What each place adds to a reading's total. A price is a cost from penalty.stet times the list's
+// weight. A total is an i128 here, since that of a long list may not fit in an Int.
 
 part of regroup
 
@@ -43,7 +43,7 @@ fn list_prices<Name, Value: Equal>(
     doubts,
     skips: List.filled_by(values.size, at => price_of(skip_cost(values, costs, at), weight)),
     absences: fields.map(field => price_of(absence_cost(field, costs), weight)),
-    endings: closing_damage(fields, costs).map(damage => price_of(damage, weight)),
+    endings: ending_costs(fields, costs).map(damage => price_of(damage, weight)),
     is_repeatable: fields.map(field => field.is_repeatable),
   }
 }

@@ -20,11 +20,11 @@ type Choice { move: Move, is_stop: Bool }
 
 // The best choices for one value, and what it and the values after it then cost. Both lists are
 // indexed by `passed`.
-type Stage { choices: List<Choice>, totals: List<Penalty> }
+type Stage { choices: List<Choice>, penalties: List<Penalty> }
 
 // The cheapest way to put a value in a given field or a later one: whether that's the given field,
-// and what it and the values after it then cost. There's no total if all those fields reject it.
-type Onward { is_stop: Bool, total: Penalty? }
+// and what it and the values after it then cost. That's none if all those fields reject it.
+type Onward { is_stop: Bool, penalty: Penalty? }
 
 // A clean reading if there is one, and otherwise the cheapest at the list's weight.
 fn best_assignment<Name, Value: Equal>(
@@ -89,12 +89,12 @@ fn cheapest_assignment<Name, Value: Equal>(
     }
   }
 
-  closing = closing_damage(fields, costs)
-  var totals = closing.map(damage => Penalty { damage })
+  endings = ending_costs(fields, costs)
+  var penalties = endings.map(damage => Penalty { damage })
   var choices = List.filled(values.size, List<Choice>())
   for position in reverse 0..values.size {
-    // The totals are the lowest for the values that are done, and their choices achieve them.
-    invariant are_least(values, fields, costs, weight, position, totals)
+    // The penalties are the lowest for the values that are done, and their choices achieve them.
+    invariant are_least(values, fields, costs, weight, position, penalties)
     invariant are_doubts_of(values[..position], fields, doubts)
     invariant choices.size == values.size and every done in position..values.size {
       are_best(values, fields, costs, weight, done, choices[done])
@@ -102,14 +102,14 @@ fn cheapest_assignment<Name, Value: Equal>(
 
     // Each row is dropped once it's used, so that the choices can have its memory.
     row = doubts.remove(position)
-    stage = best_stage(values, fields, costs, weight, position, row, closing, totals)
+    stage = best_stage(values, fields, costs, weight, position, row, endings, penalties)
     choices[position] = take stage.choices
-    totals = take stage.totals
+    penalties = take stage.penalties
   }
 
   prove every other: List<Place> {
     if is_allowed(values, fields, other) {
-      totals[0].score().weighs_at_most(score_of(values, fields, costs, other), weight)
+      penalties[0].score().weighs_at_most(score_of(values, fields, costs, other), weight)
     }
   } by {
     no_reading_is_cheaper(values, fields, costs, weight, other, values.size)
@@ -125,14 +125,14 @@ fn cheapest_assignment<Name, Value: Equal>(
   proof best_choices_cost_least(values, fields, costs, weight, choices, places, values.size)
   prove every other: List<Place> {
     if is_allowed(values, fields, other)
-        and score_of(values, fields, costs, other) == totals[0].score() {
+        and score_of(values, fields, costs, other) == penalties[0].score() {
       wins_tie(places, other)
     }
   } by {
     best_choices_win_ties(values, fields, costs, weight, choices, places, other)
   }
 
-  Assignment { places, penalty: totals[0] }
+  Assignment { places, penalty: penalties[0] }
 }
 
 fn follow(choices: [List<Choice>]) -> List<Place> {
@@ -156,7 +156,7 @@ fn follow(choices: [List<Choice>]) -> List<Place> {
   places
 }
 
-// `later` has the totals of the next value's stage.
+// `later` has the penalties of the next value's stage.
 fn best_stage<Name, Value: Equal>(
   values: [Value],
   fields: [Field<Name, Value>],
@@ -164,14 +164,14 @@ fn best_stage<Name, Value: Equal>(
   weight: Weight,
   position: Size,
   doubts: [Doubt?],
-  closing: [Int],
+  endings: [Int],
   later: [Penalty],
 ) -> Stage {
   proved require position < values.size <= max_size and fields.size <= max_size
   proved require is_row_of(values[position], fields, doubts)
-  proved require are_endings(fields, costs, closing)
+  proved require are_endings(fields, costs, endings)
   proved require are_least(values, fields, costs, weight, position + 1, later)
-  claim are_least(values, fields, costs, weight, position, result.totals)
+  claim are_least(values, fields, costs, weight, position, result.penalties)
   claim are_best(values, fields, costs, weight, position, result.choices)
 
   onward = best_onward(fields, costs, weight, doubts, later)
@@ -181,42 +181,43 @@ fn best_stage<Name, Value: Equal>(
   }
 
   prove every field in 0..fields.size + 1 {
-    maybe_score(onward[field].total) == least_onward(values, fields, costs, weight, position, field)
+    maybe_score(onward[field].penalty)
+      == least_onward(values, fields, costs, weight, position, field)
   }
 
-  new_record = onward[0].total
+  new_record = onward[0].penalty
   skip_damage = skip_cost(values, costs, position)
 
   var choices = List.filled(later.size, Choice { move: :skip, is_stop: false })
-  var totals = List.filled(later.size, Penalty {})
+  var penalties = List.filled(later.size, Penalty {})
   for passed in 0..later.size {
     invariant every done in 0..passed {
       is_best_move(values, fields, costs, weight, position, done, choices[done].move)
         and is_best_stop(values, fields, costs, weight, position, done, choices[done].is_stop)
     }
 
-    (move, total) = best_move(
+    (move, penalty) = best_move(
       repeat: if passed > 0 and fields[passed - 1].is_repeatable {
-        filled_total(doubts[passed - 1], later[passed])
+        filled_penalty(doubts[passed - 1], later[passed])
       } else {
         none
       },
-      advance: if passed > 0 { onward[passed].total } else { none },
-      start: new_record.map(rest => rest.plus(damage: closing[passed])),
+      advance: if passed > 0 { onward[passed].penalty } else { none },
+      start: new_record.map(rest => rest.plus(damage: endings[passed])),
       skip: later[passed].plus(damage: skip_damage),
       weight,
     )
 
-    prove total.score() == least(values, fields, costs, weight, position, passed)
+    prove penalty.score() == least(values, fields, costs, weight, position, passed)
     choices[passed] = Choice { move, is_stop: onward[passed].is_stop }
-    totals[passed] = total
+    penalties[passed] = penalty
   }
 
-  Stage { choices, totals }
+  Stage { choices, penalties }
 }
 
 // What a value and the rest cost if it goes in a field, or none if that field rejects it.
-fn filled_total(doubt: Doubt?, rest: Penalty) -> Penalty? {
+fn filled_penalty(doubt: Doubt?, rest: Penalty) -> Penalty? {
   proved require rest.score().is_within(2 * max_size, max_size - 1)
   claim maybe_score(result) == filled_score(doubt, rest)
 
@@ -232,26 +233,26 @@ fn best_onward<Name, Value>(
   later: [Penalty],
 ) -> List<Onward> {
   proved require doubts.size == fields.size <= max_size and later.size == fields.size + 1
-  proved require every total in later { total.score().is_within(2 * max_size, max_size - 1) }
+  proved require every penalty in later { penalty.score().is_within(2 * max_size, max_size - 1) }
   claim are_onward(fields, costs, weight, doubts, later, result, 0)
 
-  var onward = List.filled(fields.size + 1, Onward { is_stop: false, total: none })
+  var onward = List.filled(fields.size + 1, Onward { is_stop: false, penalty: none })
   for field in reverse 0..fields.size {
     invariant are_onward(fields, costs, weight, doubts, later, onward, field)
-    invariant if onward[field].total is some(total) {
-      total.score().is_within(2 * max_size + fields.size - field, max_size)
+    invariant if onward[field].penalty is some(penalty) {
+      penalty.score().is_within(2 * max_size + fields.size - field, max_size)
     }
 
-    filled = filled_total(doubts[field], later[field + 1])
-    beyond = onward[field + 1].total.map(rest => rest.plus(absence_cost(fields[field], costs)))
-    is_stop = filled is some(total) and is_no_worse(total, beyond, weight)
-    onward[field] = Onward { is_stop, total: if is_stop { filled } else { beyond } }
+    filled = filled_penalty(doubts[field], later[field + 1])
+    beyond = onward[field + 1].penalty.map(rest => rest.plus(absence_cost(fields[field], costs)))
+    is_stop = filled is some(penalty) and is_no_worse(penalty, beyond, weight)
+    onward[field] = Onward { is_stop, penalty: if is_stop { filled } else { beyond } }
   }
 
   onward
 }
 
-// Takes each move's total, or none if it can't be made.
+// Takes each move's penalty, or none if it can't be made.
 fn best_move(
   repeat: Penalty?,
   advance: Penalty?,
@@ -265,9 +266,9 @@ fn best_move(
     is_nonnegative(skip)
 
   var best = (Move.skip, skip)
-  if start is some(total) and total.weighs_at_most(best.1, weight) { best = (:start, total) }
-  if advance is some(total) and total.weighs_at_most(best.1, weight) { best = (:advance, total) }
-  if repeat is some(total) and total.weighs_at_most(best.1, weight) { best = (:repeat, total) }
+  if start is some(rival) and rival.weighs_at_most(best.1, weight) { best = (:start, rival) }
+  if advance is some(rival) and rival.weighs_at_most(best.1, weight) { best = (:advance, rival) }
+  if repeat is some(rival) and rival.weighs_at_most(best.1, weight) { best = (:repeat, rival) }
   best
 }
 
@@ -294,8 +295,8 @@ fn next_stop(choices: [Choice], first: Size) -> Size {
   never  // A move is only chosen if it leads to a field.
 }
 
-fn is_no_worse(total: Penalty, other: Penalty?, weight: Weight) -> Bool {
-  proved require is_nonnegative(total), is_nonnegative(other)
+fn is_no_worse(penalty: Penalty, other: Penalty?, weight: Weight) -> Bool {
+  proved require is_nonnegative(penalty), is_nonnegative(other)
 
-  if other is some(rival) { total.weighs_at_most(rival, weight) } else { true }
+  if other is some(rival) { penalty.weighs_at_most(rival, weight) } else { true }
 }

@@ -2,10 +2,10 @@
 
 part of regroup
 
-spec fn maybe_score(total: Penalty?) -> Score? { (try total).score() }
+spec fn maybe_score(penalty: Penalty?) -> Score? { (try penalty).score() }
 
-spec fn is_nonnegative(total: Penalty?) -> Bool {
-  if total is some(each) { each.damage >= 0 and each.doubt >= 0 } else { true }
+spec fn is_nonnegative(penalty: Penalty?) -> Bool {
+  if penalty is some(each) { each.damage >= 0 and each.doubt >= 0 } else { true }
 }
 
 spec fn is_row_of<Name, Value>(value: Value, fields: [Field<Name, Value>], row: [Doubt?]) -> Bool {
@@ -25,10 +25,10 @@ spec fn are_doubts_of<Name, Value>(
 spec fn are_endings<Name, Value>(
   fields: [Field<Name, Value>],
   costs: Costs,
-  closing: [Int],
+  endings: [Int],
 ) -> Bool {
-  closing.size == fields.size + 1 and every passed in 0..closing.size {
-    closing[passed] == ending_score(fields, costs, passed).damage
+  endings.size == fields.size + 1 and every passed in 0..endings.size {
+    endings[passed] == ending_score(fields, costs, passed).damage
   }
 }
 
@@ -38,10 +38,10 @@ spec fn are_least<Name, Value: Equal>(
   costs: Costs,
   weight: Weight,
   position: Int,
-  totals: [Penalty],
+  penalties: [Penalty],
 ) -> Bool {
-  totals.size == fields.size + 1 and every passed in 0..totals.size {
-    totals[passed].score() == least(values, fields, costs, weight, position, passed)
+  penalties.size == fields.size + 1 and every passed in 0..penalties.size {
+    penalties[passed].score() == least(values, fields, costs, weight, position, passed)
   }
 }
 
@@ -63,11 +63,11 @@ spec fn are_onward<Name, Value>(
     and doubts.size == fields.size
     and later.size == fields.size + 1
     and onward.size == fields.size + 1
-    and onward[fields.size] == Onward { is_stop: false, total: none }
+    and onward[fields.size] == Onward { is_stop: false, penalty: none }
     and every field in first..fields.size {
       here = filled_score(doubts[field], later[field + 1])
-      beyond = passing(fields[field], costs, maybe_score(onward[field + 1].total))
-      maybe_score(onward[field].total) == either(here, beyond, weight)
+      beyond = passing(fields[field], costs, maybe_score(onward[field + 1].penalty))
+      maybe_score(onward[field].penalty) == either(here, beyond, weight)
         and if onward[field].is_stop {
           here is not none and either(here, beyond, weight) == here
         } else {
@@ -90,7 +90,7 @@ spec fn are_best<Name, Value: Equal>(
   }
 }
 
-// Whether a move is the first that achieves the least total.
+// Whether a move is the first that achieves the least penalty.
 spec fn is_best_move<Name, Value: Equal>(
   values: [Value],
   fields: [Field<Name, Value>],
@@ -257,7 +257,7 @@ proof fn best_choice_costs_least<Name, Value: Equal>(
   }
 }
 
-// The first `count` places are allowed, and keep the lowest total within reach.
+// The first `count` places are allowed, and keep the least penalty within reach.
 proof fn best_choices_cost_least<Name, Value: Equal>(
   values: [Value],
   fields: [Field<Name, Value>],

@@ -1,4 +1,4 @@
-// Why the search finds the cheapest reading. Its totals equal `least`, which no reading can beat.
+// Why the search finds the cheapest reading. Its penalties equal `least`, which none can beat.
 
 part of regroup
 
@@ -57,8 +57,8 @@ spec fn least_onward<Name, Value: Equal>(
   position: Int,
   field: Int,
 ) -> Score? {
-  claim if result is some(total) {
-    total.is_within(values.size - position + 2 * fields.size - field, values.size - position)
+  claim if result is some(score) {
+    score.is_within(values.size - position + 2 * fields.size - field, values.size - position)
   }
 
   decreases (max(values.size - position, 0), max(fields.size + 1 - field, 0))
@@ -80,8 +80,8 @@ spec fn least_filled<Name, Value: Equal>(
   position: Int,
   field: Int,
 ) -> Score? {
-  claim if result is some(total) {
-    total.is_within(values.size - position + fields.size, values.size - position)
+  claim if result is some(score) {
+    score.is_within(values.size - position + fields.size, values.size - position)
   }
 
   decreases (max(values.size - position, 0), 0)
