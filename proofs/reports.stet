@@ -1,80 +1,6 @@
-// The faults that `find_damage` comes across, and why those are all that a reading has.
+// Why the faults that `find_damage` comes across are all that a reading has.
 
 part of regroup
-
-// The claims on `read` say just what this holds and in what order, so they don't take it on trust.
-spec fn faults_of<Name, Value: Equal>(
-  values: [Value],
-  fields: [Field<Name, Value>],
-  places: [Place],
-) -> [Fault] {
-  faults_before(values, fields, places, places.size + 1)
-}
-
-spec fn faults_before<Name, Value: Equal>(
-  values: [Value],
-  fields: [Field<Name, Value>],
-  places: [Place],
-  position: Int,
-) -> [Fault] {
-  if position <= 0 { return [] }
-  faults_before(values, fields, places, position - 1)
-    + faults_at(values, fields, places, position - 1)
-}
-
-spec fn faults_at<Name, Value: Equal>(
-  values: [Value],
-  fields: [Field<Name, Value>],
-  places: [Place],
-  position: Int,
-) -> [Fault] {
-  started = started_before(places, position)
-  passed = passed_before(places, position)
-  ending = if started > 0 {
-    gaps_in(fields, passed, fields.size, started - 1, position)
-  } else {
-    []
-  }
-
-  place = places.get(position) else return ending
-  match place {
-    :skipped => [
-      Fault { position, kind: if is_copy_at(values, position) { :duplicate } else { :stray } },
-    ]
-    :joins(field) => gaps_in(fields, passed, field, started - 1, position)
-    :starts(field) => ending + gaps_in(fields, 0, field, started, position)
-  }
-}
-
-// The faults of leaving a record's fields in first..end empty.
-spec fn gaps_in<Name, Value>(
-  fields: [Field<Name, Value>],
-  first: Int,
-  end: Int,
-  record: Int,
-  position: Int,
-) -> [Fault] {
-  claim every fault: Fault {
-    result.has(fault)
-      == (fault.position == position
-        and fault.kind is :missing(gap)
-        and gap.record == record
-        and first <= gap.field < end
-        and is_required(fields, gap.field))
-  }
-
-  claim are_in_order(result)
-  decreases max(end - first, 0)
-
-  if end <= first { return [] }
-  field = end - 1
-  earlier = gaps_in(fields, first, field, record, position)
-  if is_required(fields, field) {
-    earlier + [Fault { position, kind: :missing(Slot { record, field }) }]
-  } else {
-    earlier
-  }
-}
 
 // The last slot that was filled before a position. It's in record -1 if there's none.
 spec fn last_slot(places: [Place], position: Int) -> Slot {

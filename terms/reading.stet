@@ -315,9 +315,9 @@ spec fn step_score<Name, Value: Equal>(
 
   value = values[position]
   match place {
-    :skipped => {
-      is_copy = position > 0 and values[position - 1] == value
-      Score { damage: if is_copy { costs.duplicate } else { costs.stray }, doubt: 0 }
+    :skipped => Score {
+      damage: if is_copy_at(values, position) { costs.duplicate } else { costs.stray },
+      doubt: 0,
     }
     :joins(field) => Score {
       damage: gap_cost(fields, costs, passed, field),
