@@ -28,7 +28,7 @@ pub fn assess<Name: Copy, Value: Copy + Equal>(
   // Asking never changes the reading.
   claim if read(values, fields, costs) returns plain { identical(result.reading, plain) }
   claim is_reading_of(values, fields, costs, result.reading)
-  claim every other: List<Place> { beats(values, fields, costs, result.reading.places, other) }
+  claim is_winner(values, fields, costs, result.reading.places)
 
   // The unsure values are just those that some close reading puts elsewhere, in order.
   claim result.unsure_values.map(unsure => Int(unsure.position))

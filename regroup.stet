@@ -40,42 +40,9 @@ pub fn read<Name: Copy, Value: Copy + Equal>(
   claim terminates
   claim if succeeds { run_test.calls.size == values.size * fields.size }
 
-  // The places make a reading, and the rest of the result describes that reading.
-  claim is_allowed(values, fields, result.places)
-  claim are_records_of(values, fields, result.places, result.records)
-  claim are_skipped_by(values, result.places, result.skipped)
-  claim result.penalty.score() == score_of(values, fields, costs, result.places)
-  claim cost_of_damage(result.damage, costs) == result.penalty.damage
-
-  // Each of the reading's faults is reported once, in order, and nothing else is.
-  claim every fault: Fault {
-    faults_of(values, fields, result.places).has(fault)
-      == is_fault(values, fields, result.places, fault)
-  }
-
-  claim are_in_order(faults_of(values, fields, result.places))
-  claim are_reports_of(fields, faults_of(values, fields, result.places), result.damage)
-
-  // The reports agree with the skipped list, and with the gaps in the records.
-  claim skips_match_reports(result.skipped, result.damage)
-  claim gaps_are_reported(fields, result.places, result.records, result.damage)
-  claim reported_gaps_are_real(fields, result.places, result.records, result.damage)
-
-  // No reading is better.
-  claim every other: List<Place> {
-    if is_allowed(values, fields, other) {
-      result.penalty.score()
-        .is_as_good_as(score_of(values, fields, costs, other), weight_of(values, fields))
-    }
-  }
-
-  // Of those that cost the same, it's the first.
-  claim every other: List<Place> {
-    if is_allowed(values, fields, other)
-        and score_of(values, fields, costs, other) == result.penalty.score() {
-      wins_tie(result.places, other)
-    }
-  }
+  // The result is a true reading of the list, and no other is better. Both are spelled out below.
+  claim is_reading_of(values, fields, costs, result)
+  claim is_winner(values, fields, costs, result.places)
 
   // A list that can be read without damage is never called damaged.
   claim every other: List<Place> {
@@ -84,20 +51,74 @@ pub fn read<Name: Copy, Value: Copy + Equal>(
     }
   }
 
-  // A record's fields are in order, and only a repeatable one has several values.
-  claim every record in result.records { is_in_field_order(fields, result.places, record) }
-
-  // No value is lost or made up.
-  claim result.records.sum(record => record.cells.size) + result.skipped.size == values.size
-
-  // No record has a value under the name of a field that rejects it.
-  claim every record in result.records {
-    every cell in record.cells { is_accepted(fields, cell) }
-  }
-
   check_sizes(values.size, fields.size)
   assignment = best_assignment(values, fields, costs, run_tests(values, fields))
   gather_reading(values, fields, costs, assignment)
+}
+
+// What holds of any reading that `read` or `assess` returns, whatever it costs.
+pub spec fn is_reading_of<Name, Value: Equal>(
+  values: [Value],
+  fields: [Field<Name, Value>],
+  costs: Costs,
+  reading: Reading<Name, Value>,
+) -> Bool {
+  places = reading.places
+  faults = faults_of(values, fields, places)
+
+  // The places make a reading, and the rest of the result describes that reading.
+  is_allowed(values, fields, places)
+    and are_records_of(values, fields, places, reading.records)
+    and are_numbered(places, places.size, reading.records)
+    and are_skipped_by(values, places, reading.skipped)
+    and reading.penalty.score() == score_of(values, fields, costs, places)
+    and cost_of_damage(reading.damage, costs) == reading.penalty.damage
+    // Each of its faults is reported once, in order, and nothing else is.
+    and every fault: Fault { faults.has(fault) == is_fault(values, fields, places, fault) }
+    and are_in_order(faults)
+    and are_reports_of(fields, faults, reading.damage)
+    // The reports agree with the skipped list, and with the gaps in the records.
+    and skips_match_reports(reading.skipped, reading.damage)
+    and gaps_are_reported(fields, places, reading.records, reading.damage)
+    and reported_gaps_are_real(fields, places, reading.records, reading.damage)
+    // No value is lost or made up.
+    and reading.records.sum(record => record.cells.size) + reading.skipped.size == values.size
+    and every record in reading.records {
+      // A record's fields are in order, and only a repeatable one has several values.
+      is_in_field_order(fields, places, record)
+        // It has no value under the name of a field that rejects it.
+        and every cell in record.cells { is_accepted(fields, cell) }
+    }
+}
+
+// Whether a reading beats all the others.
+spec fn is_winner<Name, Value: Equal>(
+  values: [Value],
+  fields: [Field<Name, Value>],
+  costs: Costs,
+  places: [Place],
+) -> Bool {
+  is_allowed(values, fields, places)
+    and every other: List<Place> { beats(values, fields, costs, places, other) }
+}
+
+// Whether a reading is as good as another, and comes first if they cost the same.
+pub spec fn beats<Name, Value: Equal>(
+  values: [Value],
+  fields: [Field<Name, Value>],
+  costs: Costs,
+  places: [Place],
+  other: [Place],
+) -> Bool {
+  score = score_of(values, fields, costs, places)
+  rival = score_of(values, fields, costs, other)
+  is_allowed(values, fields, places)
+    and if is_allowed(values, fields, other) {
+      score.is_as_good_as(rival, weight_of(values, fields))
+        and (rival != score or wins_tie(places, other))
+    } else {
+      true
+    }
 }
 
 // Multiplying all the doubts by the same positive whole number moves no value.

@@ -35,21 +35,8 @@ fn best_assignment<Name, Value: Equal>(
 ) -> Assignment {
   proved require values.size <= max_size and fields.size <= max_size
   proved require are_doubts_of(values, fields, doubts)
-  claim is_allowed(values, fields, result.places)
+  claim is_winner(values, fields, costs, result.places)
   claim result.penalty.score() == score_of(values, fields, costs, result.places)
-  claim every other: List<Place> {
-    if is_allowed(values, fields, other) {
-      result.penalty.score()
-        .is_as_good_as(score_of(values, fields, costs, other), weight_of(values, fields))
-    }
-  }
-
-  claim every other: List<Place> {
-    if is_allowed(values, fields, other)
-        and score_of(values, fields, costs, other) == result.penalty.score() {
-      wins_tie(result.places, other)
-    }
-  }
 
   is_clean = has_clean_reading(values, fields, costs, doubts)
   prove every other: List<Place> {

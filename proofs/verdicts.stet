@@ -152,20 +152,6 @@ proof fn close_is_within_limit<Name, Value: Equal>(
   }
 }
 
-spec fn is_winner<Name, Value: Equal>(
-  values: [Value],
-  fields: [Field<Name, Value>],
-  costs: Costs,
-  places: [Place],
-) -> Bool {
-  is_allowed(values, fields, places) and every other: List<Place> {
-    if is_allowed(values, fields, other) {
-      score_of(values, fields, costs, places)
-        .is_as_good_as(score_of(values, fields, costs, other), weight_of(values, fields))
-    }
-  }
-}
-
 // A winner either has the lowest total or is clean, which is why a lead fits in an Int.
 spec fn Prices.could_win(self, places: [Place]) -> Bool {
   @is_whole(places) and @total(places) <= max(@rest(0, 0), 65_535 * max_size)

@@ -72,25 +72,6 @@ pub spec fn wins_tie(places: [Place], other: [Place]) -> Bool {
   }
 }
 
-// What `read` claims of its own reading and one other.
-pub spec fn beats<Name, Value: Equal>(
-  values: [Value],
-  fields: [Field<Name, Value>],
-  costs: Costs,
-  places: [Place],
-  other: [Place],
-) -> Bool {
-  score = score_of(values, fields, costs, places)
-  rival = score_of(values, fields, costs, other)
-  is_allowed(values, fields, places)
-    and if is_allowed(values, fields, other) {
-      score.is_as_good_as(rival, weight_of(values, fields))
-        and (rival != score or wins_tie(places, other))
-    } else {
-      true
-    }
-}
-
 // The open record comes before a new one, an earlier field before a later one, and skipping last.
 spec fn Place.is_preferred_to(self, other: Place) -> Bool {
   match self {
@@ -119,35 +100,6 @@ pub spec fn are_scaled<Name, Value>(
 spec fn is_multiple(answer: Doubt?, scaled: Doubt?, factor: Int) -> Bool {
   doubt = answer else return scaled is none
   scaled is some(product) and product == doubt * factor
-}
-
-// Whether a reading keeps the rules that any reading keeps, whatever it costs. That covers all the
-// claims of `read` that don't compare it with another.
-pub spec fn is_reading_of<Name, Value: Equal>(
-  values: [Value],
-  fields: [Field<Name, Value>],
-  costs: Costs,
-  reading: Reading<Name, Value>,
-) -> Bool {
-  places = reading.places
-  faults = faults_of(values, fields, places)
-  is_allowed(values, fields, places)
-    and are_records_of(values, fields, places, reading.records)
-    and are_numbered(places, places.size, reading.records)
-    and are_skipped_by(values, places, reading.skipped)
-    and reading.penalty.score() == score_of(values, fields, costs, places)
-    and cost_of_damage(reading.damage, costs) == reading.penalty.damage
-    and every fault: Fault { faults.has(fault) == is_fault(values, fields, places, fault) }
-    and are_in_order(faults)
-    and are_reports_of(fields, faults, reading.damage)
-    and skips_match_reports(reading.skipped, reading.damage)
-    and gaps_are_reported(fields, places, reading.records, reading.damage)
-    and reported_gaps_are_real(fields, places, reading.records, reading.damage)
-    and reading.records.sum(record => record.cells.size) + reading.skipped.size == values.size
-    and every record in reading.records {
-      is_in_field_order(fields, places, record)
-        and every cell in record.cells { is_accepted(fields, cell) }
-    }
 }
 
 // Whether the records have each value that isn't skipped, once and in order, and as its place says.
