@@ -32,86 +32,58 @@ pub fn Reading.rows<Name: Equal, Value: Copy>(
   claim follow_records(result, @records.size)
 
   // Read row by row, the table has just the records' values: none is lost, doubled or moved.
-  spec is_ordered = every record in @records { is_in_field_order(fields, @places, record) }
-  claim if is_ordered {
+  claim if has_ordered_records(self, fields) {
     identical(values_in_rows(result), values_in_records(@places, @records))
   }
 
   // Unless a field is repeatable, each record has just one row.
-  spec is_plain = is_ordered and every field in fields { not field.is_repeatable }
-  claim if is_plain {
+  claim if has_single_values(self, fields) {
     result.size == @records.size and every index, row in result { row.record == index }
   }
 
   var rows = List<Row<Value>>()
   for index, record in @records {
-    invariant every row in rows {
-      row.entries.size == fields.size and is_from_its_record(self, row)
-    }
-
-    invariant follow_records(rows, index)
-    invariant if is_plain {
-      rows.size == index and every at, row in rows { row.record == at }
-    }
-
-    invariant if is_ordered {
-      identical(values_in_rows(rows), values_in_records(@places, @records[..index]))
-    }
+    invariant is_between_records(self, fields, index, rows)
 
     var entries = List<Value?>.filled(fields.size, none)
     for done, cell in record.cells {
-      invariant every row in rows {
-        row.entries.size == fields.size and is_from_its_record(self, row)
-      }
+      invariant is_within_record(self, fields, index, done, rows, entries)
 
-      invariant entries.size == fields.size and are_entries_of(@places, record, entries)
-      invariant follow_records(rows, index)
-        or (follow_records(rows, index + 1)
-          and share_a_column(rows[rows.size - 1].entries, entries))
+      column = column_of(cell, @places, fields)
 
-      invariant if is_ordered {
-        identical(
-          values_in_rows(rows) + values_in_entries(index, entries),
-          values_in_records(@places, @records[..index])
-            + values_in_cells(@places, index, record.cells[..done]),
-        )
-      }
-
-      invariant if is_plain {
-        rows.size == index and every at, row in rows { row.record == at }
-      }
-
-      // No entry after the last cell's is filled.
-      invariant if is_ordered {
-        every column, entry in entries {
-          entry is none
-            or (done > 0 and column <= (field_at(@places, record.cells[done - 1].position) else -1))
-        }
-      }
-
-      // Fields may share a name, so only the place says which column is meant.
-      some(:starts(field) | :joins(field)) = @places.get(cell.position) else {
-        panic("the reading's records don't match its places")
-      }
-
-      if field >= fields.size { panic("the list was read with more fields than these") }
-      if not is_same_name(cell.field, fields[field].name) {
-        panic("a value was read into a field with another name than its column has")
-      }
-
-      if entries[field] is not none {
+      // A second value for a column continues the record on a new row.
+      if entries[column] is not none {
         rows.push(Row { record: index, entries })
         entries = List<Value?>.filled(fields.size, none)
       }
 
-      proof filling_adds_a_value(index, entries, field, cell.value)
-      entries[field] = some(cell.value)
+      proof filling_adds_a_value(index, entries, column, cell.value)
+      entries[column] = some(cell.value)
     }
 
     rows.push(Row { record: index, entries })
   }
 
   rows
+}
+
+// The index of the field that a cell was read into. Fields may share a name, so only its place says
+// which that is. It panics unless `fields` has a field of the same name there.
+fn column_of<Name: Equal, Value>(
+  cell: Cell<Name, Value>,
+  places: [Place],
+  fields: [Field<Name, Value>],
+) -> Size {
+  some(:starts(column) | :joins(column)) = places.get(cell.position) else {
+    panic("the reading's records don't match its places")
+  }
+
+  if column >= fields.size { panic("the list was read with more fields than these") }
+  if not is_same_name(cell.field, fields[column].name) {
+    panic("a value was read into a field with another name than its column has")
+  }
+
+  column
 }
 
 // A name such as a NaN isn't equal to itself, and mustn't get its own field refused.

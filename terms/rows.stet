@@ -37,6 +37,22 @@ pub spec fn follow_records<Value>(rows: [Row<Value>], count: Int) -> Bool {
   }
 }
 
+// Whether each record has its values in the order of these fields, as those from `read` do.
+spec fn has_ordered_records<Name, Value>(
+  reading: Reading<Name, Value>,
+  fields: [Field<Name, Value>],
+) -> Bool {
+  every record in reading.records { is_in_field_order(fields, reading.places, record) }
+}
+
+// The same, and no field is repeatable.
+spec fn has_single_values<Name, Value>(
+  reading: Reading<Name, Value>,
+  fields: [Field<Name, Value>],
+) -> Bool {
+  has_ordered_records(reading, fields) and every field in fields { not field.is_repeatable }
+}
+
 // A value, with the indexes of its record and its field.
 pub spec data Located<Value> { record: Int, field: Int?, value: Value }
 
