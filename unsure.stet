@@ -101,8 +101,10 @@ fn judge_values(prices: Prices, places: [Place], margin: Int) -> List<Verdict> {
   earlier[0] = 0
   var verdicts = List<Verdict>()
   for position, place in places {
-    // The totals meet at this value, and the verdicts on those before it are right.
+    // The totals meet at this value.
     invariant prices.are_priors(position, earlier) and prices.are_rests(rests, position + 1)
+
+    // The verdicts on those before it are right.
     invariant verdicts.size == position and prices.are_verdicts(places, limit, verdicts)
 
     proof no_way_via_is_lower(prices, places, position)

@@ -81,6 +81,8 @@ proof fn same_span_is_same_record(
   agreeing_starts_as_many(other, places, first, last)
   joining_adds_to_the_record(other, last + 1)
   index = started_before(other, first)
+
+  // The record that starts there in the other reading is the same one.
   prove every position in 0..places.size {
     field_in(other, index, position) == field_in(places, record, position)
   }

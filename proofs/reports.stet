@@ -65,6 +65,7 @@ proof fn neighbors_decide(places: [Place], field_count: Int, gap: Slot, position
   prove every other in position..places.size {
     not last_slot(places, other + 1).is_before(last_slot(places, position + 1))
   } by {
+    // That holds for any two positions, since places only go forward.
     slots_never_go_back(places, field_count, position + 1, other + 1)
   }
 }
@@ -150,6 +151,7 @@ proof fn empty_slot_is_passed(places: [Place], field_count: Int, gap: Slot) {
   prove every other in position..places.size {
     not last_slot(places, other + 1).is_before(last_slot(places, position + 1))
   } by {
+    // That holds for any two positions, since places only go forward.
     slots_never_go_back(places, field_count, position + 1, other + 1)
   }
 }
